@@ -1,0 +1,23 @@
+# Notes
+
+## Open questions
+The spec leaves these open. Each says what the program does today.
+
+1. **What if one fault sticks a sensor while another would trip it?** The sensor is stuck. Of the
+   two ways to keep it from being both, this one never understates the odds of a missed opening.
+2. **Is a tied vote a majority?** No. A majority is more than half, so the votes are 2 of 3, 3 of 4,
+   3 of 5 and 4 of 6. Votes of 2 of 4 and 3 of 6 aren't among the arrangements.
+3. **Does a design that ties on one of the odds and loses on the other count as beaten?** Yes.
+   Designs that tie on both don't beat each other.
+4. **What part does cost play?** None in which designs are unbeaten. It orders designs with the same
+   odds, and the cheapest design within the limit is named even if dearer ones beat it.
+5. **Does a design have to use every sensor?** No. It uses one or more.
+
+## Rules that must always hold
+1. A design above my limit for missed openings is never recommended, whatever it saves.
+2. The odds are exact, shared faults included, and rounding never makes a design look safer.
+3. The best tradeoffs are just the designs that nothing else beats: none is left out.
+4. Every arrangement is counted, and logically identical ones are counted once.
+5. A sensor appears only once in a design.
+6. A sensor is never stuck and falsely tripped at once.
+7. A mistake in the form of my list is refused, and never skipped or guessed at.
