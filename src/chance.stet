@@ -1,0 +1,89 @@
+// Exact probabilities. The officer writes decimals, and those are only ever added and multiplied,
+// so every answer is a decimal too. Nothing is rounded until it's printed.
+
+import big { Nat, power }
+
+// The probability units / 10^places.
+pub data Chance { units: Nat, places: Size }
+
+pub fn ten_to_the(exponent: Size) -> Nat {
+  claim result.value() == power(10, exponent)
+
+  Nat.from_u64(10).pow(exponent)
+}
+
+pub fn Chance.zero() -> Chance { Chance { units: Nat.zero(), places: 0 } }
+
+// Splits "2.5e-4" into "2.5" and 4, and "3%" into "3" and 2. An exponent has one or two digits, so
+// that a short text can't ask for an enormous number.
+fn split_scale(text: Str) -> (Str, Size)? {
+  if text.strip_suffix("%") is some(number) { return (number, 2) }
+
+  at = text.find('e') else text.find('E') else return (text, 0)
+  exponent = try text[at + 1..].strip_prefix("-")
+  if exponent.size > 2 { return none }
+  (text[..at], try exponent.parse_digits(10))
+}
+
+// Reads a chance from 0 to 1, written as in "0.00025", "2.5e-4" or "0.025%".
+pub fn Chance.parse(text: Str) -> Chance? {
+  claim if result is some(chance) { chance.units.value() <= power(10, chance.places) }
+
+  (number, shift) = try split_scale(text)
+  (whole, after_point) = number.cut('.')
+  fraction = after_point else ""
+  digits = "{whole}{fraction}"
+  units = try Nat.parse_decimal(digits, max_digits: digits.size)
+  places = fraction.size + shift
+  if units.compare(ten_to_the(places)) > 0 { return none }
+  Chance { units, places }
+}
+
+// Returns the same chance as a count of 10^-places.
+pub fn Chance.units_at(self, places: Size) -> Nat {
+  require places >= @places
+
+  @units.mul(ten_to_the(places - @places))
+}
+
+// Returns the chance that neither of two exclusive events happens, or none if their chances add up
+// to more than 1.
+pub fn neither(a: Chance, b: Chance) -> Chance? {
+  places = max(a.places, b.places)
+  units = try ten_to_the(places).checked_sub(a.units_at(places).add(b.units_at(places)))
+  Chance { units, places }
+}
+
+// Returns every digit, as in "0.00025".
+pub fn Chance.exact_text(self) -> Text {
+  digits = @units.decimal().pad_start(@places + 1, '0')
+  point = digits.size - @places
+  with_point(digits[..point], without_trailing_zeros(digits[point..]))
+}
+
+// Returns `figures` significant figures, as in "2.50e-4". It rounds up, so that a design never
+// looks better than it is.
+pub fn Chance.rounded_text(self, figures: Size) -> Text {
+  require figures >= 1
+
+  if @units.is_zero() { return "0" }
+
+  digits = @units.decimal().pad_end(figures, '0')
+  var kept = Nat.parse_decimal(digits[..figures]) else panic("those are digits")
+  if digits[figures..].bytes.any(digit => digit != '0') { kept = kept.add(Nat.from_u64(1)) }
+
+  rounded = kept.decimal()
+  carry = rounded.size - figures  // This is 1 if 9.99 went up to 10.0.
+  exponent = @units.decimal().size - 1 - @places + carry
+  mantissa = with_point(rounded[..1], rounded[1..figures])
+  if exponent == 0 { mantissa } else { "{mantissa}e{exponent}" }
+}
+
+fn with_point(whole: Str, fraction: Str) -> Text {
+  if fraction.is_empty() { whole } else { "{whole}.{fraction}" }
+}
+
+fn without_trailing_zeros(digits: Str) -> Str {
+  last = digits.bytes.find_last_where(digit => digit != '0') else return ""
+  digits[..=last]
+}

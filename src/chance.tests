@@ -1,0 +1,59 @@
+fn known(text: Str) -> Chance { Chance.parse(text) else panic("that's a chance") }
+
+test "a chance is a decimal, with an exponent or a percent sign if you like" {
+  text = each("0.00025", ".00025", "0.000250", "2.5e-4", "25E-05", "0.025%")
+  expect known(text).exact_text() == "0.00025"
+}
+
+test "0 and 1 are chances" {
+  expect known(each("0", "0.000", "0%", "0e-9")).exact_text() == "0"
+  expect known(each("1", "1.00", "100%", "10e-1")).exact_text() == "1"
+}
+
+test "anything else is refused" {
+  for text in ["", ".", "%", "e-3", "1e", "1e-", "1e3", "1e--3", "1e-100", "1e-3%", "1/2", "nan"] {
+    expect Chance.parse(text) is none
+  }
+
+  for text in ["-0.1", "+0.1", "0.-1", "0,1", "0.1.1", "0.0_1", " 0.1", "½", "2", "100.1%"] {
+    expect Chance.parse(text) is none
+  }
+
+  expect Chance.parse("1.000000000000000000000000000001") is none
+}
+
+test "no digit is lost, however many there are" {
+  text = "0.{"123456789".repeat(1_000)}"
+  expect known(text).exact_text() == text
+}
+
+test "what's left over from two chances" {
+  expect neither(known("0.1"), known("2e-3"))?.exact_text() == "0.898"
+  expect neither(known("0.7"), known("30%"))?.exact_text() == "0"
+  expect neither(known("0.7"), known("0.30000000000000000000001")) is none
+}
+
+test "rounding goes up" {
+  expect known("0").rounded_text(3) == "0"
+  expect known("1").rounded_text(3) == "1.00"
+  expect known("0.5").rounded_text(3) == "5.00e-1"
+  expect known("0.0012300").rounded_text(3) == "1.23e-3"
+  expect known("0.00123000000000000000000001").rounded_text(3) == "1.24e-3"
+  expect known("0.0009991").rounded_text(3) == "1.00e-3"
+  expect known("0.9991").rounded_text(3) == "1.00"
+  expect known("0.011").rounded_text(1) == "2e-2"
+}
+
+type Billionths = Int where 0 <= it <= 1_000_000_000
+type Figures = Int where 1 <= it <= 9
+
+test "a rounded chance is the least one of its length that isn't too low" (
+  units: Billionths,
+  figures: Figures,
+) {
+  text = Chance { units: Nat.from_u64(u64(units)), places: 9 }.rounded_text(figures)
+  step = 10.pow(max("{units}".size - figures, 0))
+  expect known(text).units_at(20) == known("{units.round_up(step)}e-9").units_at(20)
+}
+
+test "no text makes the reader panic" (text: Text) { _ = Chance.parse(text) }
