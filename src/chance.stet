@@ -12,8 +12,6 @@ pub fn ten_to_the(exponent: Size) -> Nat {
   Nat.from_u64(10).pow(exponent)
 }
 
-pub fn Chance.zero() -> Chance { Chance { units: Nat.zero(), places: 0 } }
-
 // Splits "2.5e-4" into "2.5" and 4, and "3%" into "3" and 2. An exponent has one or two digits, so
 // that a short text can't ask for an enormous number.
 fn split_scale(text: Str) -> (Str, Size)? {
@@ -44,14 +42,6 @@ pub fn Chance.units_at(self, places: Size) -> Nat {
   require places >= @places
 
   @units.mul(ten_to_the(places - @places))
-}
-
-// Returns the chance that neither of two exclusive events happens, or none if their chances add up
-// to more than 1.
-pub fn neither(a: Chance, b: Chance) -> Chance? {
-  places = max(a.places, b.places)
-  units = try ten_to_the(places).checked_sub(a.units_at(places).add(b.units_at(places)))
-  Chance { units, places }
 }
 
 // Returns every digit, as in "0.00025".

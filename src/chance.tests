@@ -27,12 +27,6 @@ test "no digit is lost, however many there are" {
   expect known(text).exact_text() == text
 }
 
-test "what's left over from two chances" {
-  expect neither(known("0.1"), known("2e-3"))?.exact_text() == "0.898"
-  expect neither(known("0.7"), known("30%"))?.exact_text() == "0"
-  expect neither(known("0.7"), known("0.30000000000000000000001")) is none
-}
-
 test "rounding goes up" {
   expect known("0").rounded_text(3) == "0"
   expect known("1").rounded_text(3) == "1.00"
