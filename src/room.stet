@@ -1,0 +1,177 @@
+// Reads the safety officer's list of sensors, shared faults and the limit for missed openings.
+//
+//     limit 1e-4
+//     sensor reed   cost=25 stuck=0.01 trip=0.002
+//     sensor hall   cost=40 stuck=0.5% trip=0.3%
+//     shared magnet sensors=reed,hall stuck=0.001 trip=0  # A comment.
+
+import unicode
+import ./chance { Chance }
+import ./designs { SensorSet, max_sensors }
+import ./odds { Fault }
+
+pub type Cost = Decimal(2)
+
+pub data Sensor { name: Text, cost: Cost }
+pub type Sensors = List<Sensor> where it.size <= max_sensors
+
+// `faults` has each sensor's own fault and the shared ones.
+pub data Room { sensors: Sensors, faults: List<Fault>, limit: Chance }
+
+pub type Problem =
+  | unknown_line(Text)
+  | bad_name(Text)
+  | repeated_name(Text)
+  | unknown_field(Text)
+  | repeated_field(Text)
+  | missing_field(Text)
+  | bad_chance(Text)
+  | chances_above_one
+  | bad_cost(Text)
+  | costs_too_large
+  | too_many_sensors
+  | unknown_sensor(Text)
+  | repeated_sensor(Text)
+  | bad_limit
+  | repeated_limit
+  | no_limit
+  | no_sensors
+
+pub fn Problem.message(self) -> LogLine {
+  match self {
+    :unknown_line(word) => "a line begins with limit, sensor or shared, not {word}"
+    :bad_name(word) => "expected a name made of letters, digits, - and _, but found {word}"
+    :repeated_name(name) => "the name {name} is already taken"
+    :unknown_field(word) => "{word} isn't one of this line's fields, which are written FIELD=VALUE"
+    :repeated_field(field) => "{field}= is given twice"
+    :missing_field(field) => "{field}= is missing"
+    :bad_chance(text) => "{text} isn't a chance from 0 to 1, such as 0.002, 2e-3 or 0.2%"
+    :chances_above_one => "stuck and trip add up to more than 1, but they never happen at once"
+    :bad_cost(text) => "{text} isn't a cost of 0 or more with up to two decimals, such as 24.50"
+    :costs_too_large => "the costs are too large to add up"
+    :too_many_sensors => "there can't be more than {max_sensors} sensors"
+    :unknown_sensor(name) => "no sensor above this line is named {name}"
+    :repeated_sensor(name) => "the sensor {name} is listed twice"
+    :bad_limit => "expected one chance after limit, as in: limit 1e-4"
+    :repeated_limit => "the limit is given twice"
+    :no_limit => "the limit for missed openings is missing, as in: limit 1e-4"
+    :no_sensors => "no sensors are listed"
+  }
+}
+
+// `line` is none if the problem is with the list as a whole.
+pub data Mistake { line: Int?, problem: Problem }
+
+// What has been read so far.
+type Draft {
+  sensors: Sensors = [],
+  faults: List<Fault> = [],
+  limit: Chance? = none,
+  name_keys: Set<Text> = Set(),
+}
+
+pub fn parse(text: Str) -> Room {
+  var draft = Draft {}
+  for index, line in text.trim_prefix("\u{feff}").lines() {
+    (content, _) = line.cut('#')
+    draft.add_line(unicode.words(content)) catch problem {
+      fail Mistake { line: index + 1, problem }
+    }
+  }
+
+  if draft.sensors.is_empty() { fail Mistake { line: none, problem: :no_sensors } }
+  limit = draft.limit else fail Mistake { line: none, problem: :no_limit }
+  Room { sensors: draft.sensors, faults: draft.faults, limit }
+}
+
+fn Draft.add_line(edit self, words: [Str]) {
+  match words.first() else return {
+    "limit" => @set_limit(words[1..])
+    "sensor" => @add_sensor(words[1..])
+    "shared" => @add_shared_fault(words[1..])
+    else => fail Problem.unknown_line(words[0])
+  }
+}
+
+fn Draft.set_limit(edit self, words: [Str]) {
+  [text] = words else fail Problem.bad_limit
+  if @limit is not none { fail Problem.repeated_limit }
+  @limit = parse_chance(text)
+}
+
+fn Draft.add_sensor(edit self, words: [Str]) {
+  if @sensors.size == max_sensors { fail Problem.too_many_sensors }
+
+  name = @take_name(words)
+  fields = Fields.parse(words[1..], ["cost", "stuck", "trip"])
+  cost = parse_cost(fields.get("cost"))
+
+  // If all of the costs can be added up, then so can any design's.
+  if @sensors.sum(sensor => sensor.cost).checked_add(cost) is none { fail Problem.costs_too_large }
+
+  @faults.push(parse_fault(designs.only(@sensors.size), fields))
+  @sensors.push(Sensor { name, cost })
+}
+
+fn Draft.add_shared_fault(edit self, words: [Str]) {
+  _ = @take_name(words)
+  fields = Fields.parse(words[1..], ["sensors", "stuck", "trip"])
+
+  var affected: SensorSet = 0
+  for name in fields.get("sensors").split(',') {
+    key = unicode.name_key(name)
+    index = @sensors.find_where(sensor => unicode.name_key(sensor.name) == key)
+      else fail Problem.unknown_sensor(name)
+    if designs.is_member(index, affected) { fail Problem.repeated_sensor(name) }
+    affected |= designs.only(index)
+  }
+
+  @faults.push(parse_fault(affected, fields))
+}
+
+// Returns the name that `words` begins with, which no later line may use. A name has no punctuation
+// that could make a design's formula ambiguous.
+fn Draft.take_name(edit self, words: [Str]) -> Text {
+  name = words.first() else fail Problem.bad_name("")
+  if not name.chars.all(is_name_char) { fail Problem.bad_name(name) }
+  if not @name_keys.add(unicode.name_key(name)) { fail Problem.repeated_name(name) }
+  name
+}
+
+fn is_name_char(char: Char) -> Bool {
+  is_accent = unicode.category(char) is :nonspacing_mark | :spacing_mark
+  unicode.is_letter(char) or is_accent or unicode.is_digit(char) or char is '-' | '_'
+}
+
+// A line's FIELD=VALUE words. No field has a default, so a forgotten chance can't pass for 0.
+type Fields { values: Map<Text, Text> }
+
+fn Fields.parse(words: [Str], allowed: [Str]) -> Fields {
+  var values = Map<Text, Text>()
+  for word in words {
+    (field, some(value)) = word.cut('=') else fail Problem.unknown_field(word)
+    if not allowed.has(field) { fail Problem.unknown_field(word) }
+    if values.has(field) { fail Problem.repeated_field(field) }
+    values[field] = value
+  }
+
+  Fields { values }
+}
+
+fn Fields.get(self, field: Str) -> Text {
+  @values.get(field) else fail Problem.missing_field(field)
+}
+
+fn parse_fault(sensors: SensorSet, fields: Fields) -> Fault {
+  stuck = parse_chance(fields.get("stuck"))
+  trip = parse_chance(fields.get("trip"))
+  Fault.of(sensors, stuck, trip) else fail Problem.chances_above_one
+}
+
+fn parse_chance(text: Str) -> Chance { Chance.parse(text) else fail Problem.bad_chance(text) }
+
+fn parse_cost(text: Str) -> Cost {
+  cost = Cost.read(text) else fail Problem.bad_cost(text)
+  if cost < 0 { fail Problem.bad_cost(text) }
+  cost
+}

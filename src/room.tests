@@ -1,0 +1,101 @@
+const example = """
+  # The east door
+  limit 1e-4
+
+  sensor reed cost=25 stuck=0.01 trip=0.002
+  sensor latch\ttrip=1% stuck=2e-3 cost=19.99  # Fields come in any order.
+  sensor Höhe cost=0 stuck=0 trip=0
+  shared magnet sensors=höhe,REED stuck=0.001 trip=0
+  """
+
+fn fault(sensors: SensorSet, stuck: Str, trip: Str) -> Fault {
+  Fault.of(sensors, parse_chance(stuck), parse_chance(trip)) else panic("those add up to at most 1")
+}
+
+test "a list is read" {
+  room = parse(each(example, "\u{feff}{example.replace("\n", "\r\n")}"))
+  expect room.limit.exact_text() == "0.0001"
+  expect room.sensors.map(sensor => "{sensor.name} {sensor.cost}")
+    == ["reed 25.00", "latch 19.99", "Höhe 0.00"]
+  expect room.faults == [
+    fault(0b001, "0.01", "0.002"),
+    fault(0b010, "2e-3", "1%"),
+    fault(0b100, "0", "0"),
+    fault(0b101, "0.001", "0"),
+  ]
+}
+
+// Returns what's wrong with `line` when it follows a limit and a sensor.
+fn problem_with(line: Str) -> Problem? {
+  _ = parse("limit 0.1\nsensor a cost=1 stuck=0 trip=0\n{line}") catch mistake {
+    expect mistake.line == 3
+    return mistake.problem
+  }
+
+  none
+}
+
+test "a mistake in a sensor is refused" {
+  expect problem_with("sensor b cost=1 stuck=0.5 trip=0.5") is none
+  expect problem_with("sensor b cost=1 stuck=0.5 trip=0.51") == :chances_above_one
+  expect problem_with("sensor b cost=1 stuck=5 trip=0") == :bad_chance("5")
+  expect problem_with("sensor b cost=1 stuck=0 trip=") == :bad_chance("")
+  expect problem_with("sensor b cost=1 stuck=0") == :missing_field("trip")
+  expect problem_with("sensor b stuck=0 trip=0") == :missing_field("cost")
+  expect problem_with("sensor b cost=1 stuck=0 stuck=1 trip=0") == :repeated_field("stuck")
+  expect problem_with("sensor b cost=1 stick=0 trip=0") == :unknown_field("stick=0")
+  expect problem_with("sensor b cost=1 stuck=0.5 % trip=0") == :unknown_field("%")
+  expect problem_with("sensor A cost=1 stuck=0 trip=0") == :repeated_name("A")
+  expect problem_with("sensor b,c cost=1 stuck=0 trip=0") == :bad_name("b,c")
+  expect problem_with("sensor cost=1 stuck=0 trip=0") == :bad_name("cost=1")
+  expect problem_with("sensor") == :bad_name("")
+  expect problem_with("senser b cost=1 stuck=0 trip=0") == :unknown_line("senser")
+}
+
+test "a name can be in any script" {
+  expect problem_with("sensor {each("दरवाज़ा", "门-2", "top_left")} cost=1 stuck=0 trip=0") is none
+}
+
+test "a bad cost is refused" {
+  cost = each("-1", "1.005", "$5", "1,000", "", "99999999999999999999")
+  expect problem_with("sensor b cost={cost} stuck=0 trip=0") == :bad_cost(cost)
+}
+
+test "costs that can't be added up are refused" {
+  expect problem_with("sensor b cost=92233720368547757.07 stuck=0 trip=0") is none
+  expect problem_with("sensor b cost=92233720368547757.08 stuck=0 trip=0") == :costs_too_large
+}
+
+test "a mistake in a shared fault is refused" {
+  expect problem_with("shared s sensors=a,b stuck=0 trip=0") == :unknown_sensor("b")
+  expect problem_with("shared s sensors=a,a stuck=0 trip=0") == :repeated_sensor("a")
+  expect problem_with("shared s sensors= stuck=0 trip=0") == :unknown_sensor("")
+  expect problem_with("shared s stuck=0 trip=0") == :missing_field("sensors")
+  expect problem_with("shared s sensors=a trip=0") == :missing_field("stuck")
+  expect problem_with("shared s sensors=a stuck=1 trip=1e-99") == :chances_above_one
+  expect problem_with("shared a sensors=a stuck=0 trip=0") == :repeated_name("a")
+}
+
+test "there is exactly one limit" {
+  expect problem_with("limit 0.1") == :repeated_limit
+  expect problem_with(each("limit", "limit 1 %")) == :bad_limit
+  expect parse("limit 2") fails Mistake { line: 1, problem: :bad_chance("2") }
+  expect parse("sensor a cost=1 stuck=0 trip=0") fails Mistake { line: none, problem: :no_limit }
+}
+
+fn with_sensors(count: Int) -> Text {
+  "limit 0\n" + List.filled_by(count, at => "sensor s{at} cost=1 stuck=0 trip=0\n").join("")
+}
+
+test "there are one to six sensors" {
+  expect parse(with_sensors(0)) fails Mistake { line: none, problem: :no_sensors }
+  expect parse(with_sensors(6)).sensors.size == 6
+  expect parse(with_sensors(7)) fails Mistake { line: 8, problem: :too_many_sensors }
+}
+
+test "a damaged list doesn't cause a panic" (position: u16, new_byte: u8?) {
+  var bytes = copy example.bytes
+  at = Int(position) % bytes.size
+  if new_byte is some(byte) { bytes[at] = byte } else { bytes.truncate(at) }
+  _ = parse(bytes.utf8_lossy()) catch _ { return }
+}
