@@ -1,0 +1,77 @@
+// Rates every design for a room, and finds those that nothing else beats on both odds.
+
+import ./designs { Design }
+import ./odds { Odds, Readings }
+import ./room { Cost, Room }
+
+pub data Rated { design: Design, odds: Odds, cost: Cost, sensor_count: Size }
+
+fn rate(design: Design, room: Room, readings: Readings) -> Rated {
+  var costs = List<Cost>()
+  for index, sensor in room.sensors {
+    if designs.is_member(index, design.sensors) { costs.push(sensor.cost) }
+  }
+
+  Rated { design, odds: readings.odds(design), cost: costs.sum(), sensor_count: costs.size }
+}
+
+// Orders designs by misses, then needless trips, then cost, and then how many sensors they have.
+pub fn is_safer(a: Rated, b: Rated) -> Bool {
+  (a.odds.miss.compare(b.odds.miss), a.odds.trip.compare(b.odds.trip), a.cost, a.sensor_count)
+    < (0, 0, b.cost, b.sensor_count)
+}
+
+// Returns every design for the room, safest first.
+pub fn rank(room: Room, readings: Readings) -> List<Rated> {
+  claim is_by_odds(result)
+
+  var ranked = designs.enumerate(room.sensors.size).map(design => rate(design, room, readings))
+  ranked.sort_with(is_safer)
+  ranked
+}
+
+pub spec fn miss(rated: Rated) -> Int { rated.odds.miss.value() }
+pub spec fn trip(rated: Rated) -> Int { rated.odds.trip.value() }
+
+// One design beats another if it's better on one of the odds and no worse on the other.
+pub spec fn beats(a: Rated, b: Rated) -> Bool {
+  (miss(a) < miss(b) and trip(a) <= trip(b)) or (trip(a) < trip(b) and miss(a) <= miss(b))
+}
+
+pub spec fn is_by_odds(ranked: [Rated]) -> Bool {
+  every j in 0..ranked.size {
+    every i in 0..j {
+      miss(ranked[i]) < miss(ranked[j])
+        or (miss(ranked[i]) == miss(ranked[j]) and trip(ranked[i]) <= trip(ranked[j]))
+    }
+  }
+}
+
+pub fn have_same_odds(a: Rated, b: Rated) -> Bool {
+  a.odds.miss.compare(b.odds.miss) == 0 and a.odds.trip.compare(b.odds.trip) == 0
+}
+
+// Says for each design whether another beats it. Only an earlier one can, as the later ones miss at
+// least as often, and if any does then so does the first of those that trip least.
+pub fn find_beaten(ranked: [Rated]) -> List<Bool> {
+  proved require is_by_odds(ranked)
+  claim result.size == ranked.size
+  claim every at in 0..ranked.size {
+    result[at] == any other in ranked { beats(other, ranked[at]) }
+  }
+
+  var is_beaten = List<Bool>(), quietest = 0
+  for at, rated in ranked {
+    invariant is_beaten.size == at and 0 <= quietest <= max(at - 1, 0)
+    invariant every i in 0..at { trip(ranked[quietest]) <= trip(ranked[i]) }
+    invariant every i in 0..quietest { trip(ranked[quietest]) < trip(ranked[i]) }
+    invariant every i in 0..at {
+      is_beaten[i] == any other in ranked { beats(other, ranked[i]) }
+    }
+
+    if rated.odds.trip.compare(ranked[quietest].odds.trip) < 0 { quietest = at }
+    is_beaten.push(not have_same_odds(rated, ranked[quietest]))
+  }
+
+  is_beaten
+}
