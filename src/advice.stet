@@ -1,0 +1,72 @@
+// Holds the designs to the officer's limit for missed openings, and recommends from those left.
+
+import big { Nat, power }
+import ./chance { Chance, ten_to_the }
+import ./tradeoffs { Rated, miss, trip }
+
+// The officer's limit, for odds that count 10^-places. The two may have different places, so they
+// are compared by cross-multiplying, which rounds neither.
+pub type Limit { pub readonly stated: Chance, pub readonly places: Size, scale: Nat, bound: Nat }
+  claim @scale.value() == power(10, @stated.places)
+  claim @bound.value() == @stated.units.value() * power(10, @places)
+
+pub fn Limit.new(stated: Chance, places: Size) -> Limit {
+  claim result.stated == stated and result.places == places
+
+  bound = stated.units.mul(ten_to_the(places))
+  Limit { stated, places, scale: ten_to_the(stated.places), bound }
+}
+
+pub spec fn is_within(rated: Rated, limit: Limit) -> Bool {
+  miss(rated) * power(10, limit.stated.places)
+    <= limit.stated.units.value() * power(10, limit.places)
+}
+
+pub fn Limit.allows(self, rated: Rated) -> Bool {
+  claim result == is_within(rated, self)
+
+  rated.odds.miss.mul(@scale).compare(@bound) <= 0
+}
+
+// The positions of the design that trips least and of the one that costs least.
+pub data Advice { quietest: Size, cheapest: Size }
+
+// Returns none if no design is within the limit. The earliest design wins a tie, which in a ranked
+// list is the safest.
+pub fn recommend(ranked: [Rated], limit: Limit) -> Advice? {
+  claim (result is none) == every rated in ranked { not is_within(rated, limit) }
+
+  // A design above the limit is never recommended, whatever it saves.
+  claim if result is some(advice) {
+    advice.quietest < ranked.size
+      and is_within(ranked[advice.quietest], limit)
+      and advice.cheapest < ranked.size
+      and is_within(ranked[advice.cheapest], limit)
+  }
+
+  claim if result is some(advice) {
+    every rated in ranked {
+      if is_within(rated, limit) {
+        trip(ranked[advice.quietest]) <= trip(rated) and ranked[advice.cheapest].cost <= rated.cost
+      }
+    }
+  }
+
+  first = try ranked.find_where(rated => limit.allows(rated))
+  var quietest = first, cheapest = first
+  for at, rated in ranked {
+    invariant 0 <= quietest < ranked.size and is_within(ranked[quietest], limit)
+    invariant 0 <= cheapest < ranked.size and is_within(ranked[cheapest], limit)
+    invariant every i in 0..at {
+      if is_within(ranked[i], limit) {
+        trip(ranked[quietest]) <= trip(ranked[i]) and ranked[cheapest].cost <= ranked[i].cost
+      }
+    }
+
+    if not limit.allows(rated) { continue }
+    if rated.odds.trip.compare(ranked[quietest].odds.trip) < 0 { quietest = at }
+    if rated.cost < ranked[cheapest].cost { cheapest = at }
+  }
+
+  Advice { quietest, cheapest }
+}
