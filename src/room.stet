@@ -19,6 +19,7 @@ pub type Sensors = List<Sensor> where it.size <= max_sensors
 pub data Room { sensors: Sensors, faults: List<Fault>, limit: Chance }
 
 pub type Problem =
+  | not_utf8
   | unknown_line(Text)
   | bad_name(Text)
   | repeated_name(Text)
@@ -37,14 +38,15 @@ pub type Problem =
   | no_limit
   | no_sensors
 
-pub fn Problem.message(self) -> LogLine {
+fn Problem.message(self) -> LogLine {
   match self {
+    :not_utf8 => "the list isn't UTF-8 text"
     :unknown_line(word) => "a line begins with limit, sensor or shared, not {word}"
     :bad_name(word) => "expected a name made of letters, digits, - and _, but found {word}"
     :repeated_name(name) => "the name {name} is already taken"
     :unknown_field(word) => "{word} isn't one of this line's fields, which are written FIELD=VALUE"
-    :repeated_field(field) => "{field}= is given twice"
-    :missing_field(field) => "{field}= is missing"
+    :repeated_field(field) => "the field {field} is given twice"
+    :missing_field(field) => "the field {field} is missing"
     :bad_chance(text) => "{text} isn't a chance from 0 to 1, such as 0.002, 2e-3 or 0.2%"
     :chances_above_one => "stuck and trip add up to more than 1, but they never happen at once"
     :bad_cost(text) => "{text} isn't a cost of 0 or more with up to two decimals, such as 24.50"
@@ -61,6 +63,12 @@ pub fn Problem.message(self) -> LogLine {
 
 // `line` is none if the problem is with the list as a whole.
 pub data Mistake { line: Int?, problem: Problem }
+
+pub Mistake is Shown {
+  fn text(self) -> LogLine {
+    if @line is some(number) { "line {number}: {@problem.message()}" } else { @problem.message() }
+  }
+}
 
 // What has been read so far.
 type Draft {

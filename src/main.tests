@@ -1,0 +1,125 @@
+// These tests run the real main on a simulated machine.
+import server/scenarios { CommandResult, run_command }
+
+const good_and_cheap = """
+  sensor good cost=1200 stuck=0.01 trip=0.01
+  sensor cheap cost=1.50 stuck=0.1 trip=0.1
+  """
+
+fn with_tool(scene: fn()) {
+  files: [(Str, [u8])] = [("door", "limit 0.1\n{good_and_cheap}"), ("binary", [0xff])]
+  scenarios.run(main, autostart: false, files: files, scene)
+}
+
+test "the report recommends, and lists the tradeoffs on each side of the limit" with scenarios {
+  with_tool(() => {
+    expect run_command("door") == CommandResult {
+      stdout: """
+        4 distinct designs from 2 sensors, 3 unbeaten on both odds.
+        The limit for missed openings is 0.1.
+        Odds are rounded up to 6 figures.
+
+        Recommended:
+          miss        needless trip      cost  design
+          1.00000e-2  1.00000e-2     1,200.00  good  [fewest needless trips]
+          1.00000e-1  1.00000e-1         1.50  cheap  [lowest cost, but a dearer design beats it]
+
+        Best tradeoffs within the limit:
+          miss        needless trip      cost  design
+          1.00000e-3  1.09000e-1     1,201.50  any(good, cheap)
+          1.00000e-2  1.00000e-2     1,200.00  good
+
+        Best tradeoffs above the limit, not recommended:
+          miss        needless trip      cost  design
+          1.09000e-1  1.00000e-3     1,201.50  all(good, cheap)
+
+        """,
+    }
+  })
+}
+
+test "if nothing is within the limit, nothing is recommended" with scenarios {
+  with_tool(() => {
+    expect run_command("-", input: "limit 0.01\nsensor a cost=0 stuck=0.0100000001 trip=0")
+      == CommandResult {
+        exit_code: 1,
+        stdout: """
+          1 distinct design from 1 sensor, 1 unbeaten on both odds.
+          The limit for missed openings is 0.01.
+          Odds are rounded up to 6 figures.
+
+          Nothing is recommended: every design is above the limit.
+
+          Best tradeoffs above the limit, not recommended:
+            miss        needless trip  cost  design
+            1.00001e-2  0              0.00  a
+
+          """,
+      }
+  })
+}
+
+const twins = "limit 0.1\nsensor a cost=2 stuck=0.1 trip=0.1\nsensor b cost=1 stuck=0.1 trip=0.1"
+
+test "the cheapest of the designs with the same odds stands for them" with scenarios {
+  with_tool(() => {
+    report = run_command("-", input: twins).stdout
+    expect report.contains("1.00  b  [fewest needless trips and lowest cost]\n")
+    expect report.contains("1.00  b  [and 1 with the same odds]\n")
+    expect not report.contains("2.00  a")
+  })
+}
+
+test "--ties gives each of them a line" with scenarios {
+  with_tool(() => {
+    report = run_command("- --ties", input: twins).stdout
+    expect report.contains("1.00  b\n  1.00000e-1  1.00000e-1     2.00  a\n")
+    expect not report.contains("same odds")
+  })
+}
+
+test "--all adds the beaten designs, and --exact prints every digit" with scenarios {
+  with_tool(() => {
+    expect run_command("- --all --exact", input: "limit 5%\n{good_and_cheap}") == CommandResult {
+      stdout: """
+        4 distinct designs from 2 sensors, 3 unbeaten on both odds.
+        The limit for missed openings is 0.05.
+        Odds are exact.
+
+        Recommended:
+          miss  needless trip      cost  design
+          0.01  0.01           1,200.00  good  [fewest needless trips and lowest cost]
+
+        Best tradeoffs within the limit:
+          miss   needless trip      cost  design
+          0.001  0.109          1,201.50  any(good, cheap)
+          0.01   0.01           1,200.00  good
+
+        Best tradeoffs above the limit, not recommended:
+          miss   needless trip      cost  design
+          0.109  0.001          1,201.50  all(good, cheap)
+
+        Beaten designs above the limit, not recommended:
+          miss  needless trip  cost  design
+          0.1   0.1            1.50  cheap
+
+        """,
+    }
+  })
+}
+
+fn refusal(message: Str) -> CommandResult {
+  CommandResult { exit_code: 2, stderr: "switches: {message}\n" }
+}
+
+test "bad input gets a message and no report" with scenarios {
+  with_tool(() => {
+    expect run_command("absent") == refusal("absent: no such file or folder")
+    expect run_command("binary") == refusal("binary: the list isn't UTF-8 text")
+    expect run_command("-", input: "") == refusal("-: no sensors are listed")
+    expect run_command("-", input: "limit 0.1\n\nsensor a cost=1 stuck=0.1")
+      == refusal("-: line 3: the field trip is missing")
+    expect run_command("").exit_code == 2
+    expect run_command("--help").stdout.contains("usage")
+  })
+}
