@@ -1,0 +1,167 @@
+#!/usr/bin/env python3
+"""Checks every line that the built program prints against a plain model of the spec."""
+import functools
+import itertools
+import math
+import os
+import random
+import re
+import subprocess
+from fractions import Fraction
+
+NAMES = "abcdef"
+VOTES = {
+    "any": lambda *inputs: any(inputs),
+    "all": lambda *inputs: all(inputs),
+    "majority": lambda *inputs: 2 * sum(inputs) > len(inputs),
+}
+READINGS = [
+    frozenset(open_) for size in range(7) for open_ in itertools.combinations(NAMES, size)
+]
+
+
+def partitions(names):
+    if not names:
+        yield []
+        return
+    for rest in partitions(names[1:]):
+        yield [names[0]] + rest
+        for at in range(len(rest)):
+            yield rest[:at] + [names[0] + rest[at]] + rest[at + 1:]
+
+
+@functools.cache
+def behaviors(names):
+    """Every design on exactly these sensors, as its answer to each of READINGS."""
+    if len(names) == 1:
+        return {tuple(names in reading for reading in READINGS)}
+    return {
+        tuple(map(vote, *inputs))
+        for groups in partitions(names) if len(groups) > 1
+        for inputs in itertools.product(*map(behaviors, groups))
+        for vote in VOTES.values()
+    }
+
+
+@functools.cache
+def behavior_of(formula):
+    scope = {name: tuple(name in reading for reading in READINGS) for name in NAMES}
+    for word, vote in VOTES.items():
+        scope[word] = lambda *inputs, vote=vote: tuple(map(vote, *inputs))
+    return eval(formula, scope)
+
+
+def model(costs, faults):
+    """Maps each design to its (miss, trip, cost). Chances are in thousandths."""
+    door_open, door_shut = dict.fromkeys(READINGS, 0), dict.fromkeys(READINGS, 0)
+    for world in itertools.product(range(3), repeat=len(faults)):
+        stuck, pushed, weight = set(), set(), 1
+        for (sensors, sticks, trips), event in zip(faults, world):
+            weight *= (sticks, trips, 1000 - sticks - trips)[event]
+            (stuck, pushed, set())[event].update(sensors)
+        door_open[frozenset(costs) - stuck] += weight
+        door_shut[frozenset(pushed - stuck)] += weight
+
+    whole = 1000 ** len(faults)
+    return {
+        design: (
+            Fraction(whole - sum(itertools.compress(door_open.values(), design)), whole),
+            Fraction(sum(itertools.compress(door_shut.values(), design)), whole),
+            sum(costs[name] for name in used),
+        )
+        for size in range(1, len(costs) + 1)
+        for used in itertools.combinations(costs, size)
+        for design in behaviors("".join(used))
+    }
+
+
+def unbeaten_odds(designs):
+    kept = set()
+    for odds in {figures[:2] for figures in designs.values()}:
+        if not any(miss <= odds[0] and trip <= odds[1] for miss, trip in kept):
+            kept = {old for old in kept if old[0] < odds[0] or old[1] < odds[1]} | {odds}
+    return kept
+
+
+def run(text, *flags):
+    """Returns the exit code, the first line, and each section's (design, figures, note) rows."""
+    done = subprocess.run(
+        [os.environ["PROGRAM"], "-", *flags], input=text, capture_output=True, text=True
+    )
+    assert done.stderr == "", done.stderr
+    summary, *blocks = done.stdout.strip().split("\n\n")
+    sections = {}
+    for block in blocks:
+        title, *lines = block.split("\n")
+        sections[title] = []
+        for line in lines[1:]:
+            miss, trip, cost, formula, *note = re.split(" {2,}", line.strip())
+            figures = (Fraction(miss), Fraction(trip), Fraction(cost.replace(",", "")))
+            sections[title].append((behavior_of(formula), figures, "".join(note)))
+    return done.returncode, summary.split("\n")[0], sections
+
+
+def check(rng, count, shared_count, chances):
+    def fault(sensors):
+        sticks = rng.choice(chances)
+        return sensors, sticks, min(rng.choice(chances), 1000 - sticks)
+
+    costs = {name: rng.choice([0, 5, 5, 20, 900]) for name in NAMES[:count]}
+    own = [fault([name]) for name in costs]
+    shared = [fault(rng.sample(list(costs), rng.randint(1, count))) for _ in range(shared_count)]
+    designs = model(costs, own + shared)
+
+    # The limit is exactly some design's odds, or a hair below them.
+    misses = sorted(figures[0] for figures in designs.values())
+    limit_units = max(math.floor(rng.choice(misses) * 10**60) - rng.randint(0, 1), 0)
+    limit = Fraction(limit_units, 10**60)
+    text = f"limit {limit_units}e-60\n"
+    for [name], sticks, trips in own:
+        text += f"sensor {name} cost={costs[name]} stuck={sticks}e-3 trip={trips}e-3\n"
+    for at, (sensors, sticks, trips) in enumerate(shared):
+        text += f"shared s{at} sensors={','.join(sensors)} stuck={sticks}e-3 trip={trips}e-3\n"
+
+    best = unbeaten_odds(designs)
+    expected = {}
+    for design, figures in designs.items():
+        kind = "Best tradeoffs" if figures[:2] in best else "Beaten designs"
+        side = "within the limit:" if figures[0] <= limit else "above the limit, not recommended:"
+        expected.setdefault(f"{kind} {side}", []).append((design, figures, ""))
+
+    code, summary, sections = run(text, "--all", "--exact")
+    assert summary.startswith(f"{len(designs):,} distinct design"), text
+    for title, rows in expected.items():
+        assert sorted(sections.pop(title)) == sorted(rows), text
+
+    allowed = [figures for figures in designs.values() if figures[0] <= limit]
+    if allowed:
+        picks = sections.pop("Recommended:")
+        assert all(designs[design] == figures for design, figures, _ in picks), text
+        assert picks[0][1] == min(allowed, key=lambda f: (f[1], f[0], f[2])), text
+        assert picks[-1][1] == min(allowed, key=lambda f: (f[2], f[0], f[1])), text
+        assert ("beats it" in picks[-1][2]) == (picks[-1][1][:2] not in best), text
+    else:
+        del sections["Nothing is recommended: every design is above the limit."]
+    assert (code, sections) == (0 if allowed else 1, {}), text
+
+    # The ordinary report has one line for each unbeaten pair of odds, with its cheapest design.
+    listed = []
+    for title, rows in run(text)[2].items():
+        for design, (miss, trip, cost), note in rows:
+            exact = designs[design]
+            assert exact[0] <= miss <= exact[0] * Fraction("1.00001"), text
+            assert exact[1] <= trip <= exact[1] * Fraction("1.00001"), text
+            assert (exact[0] > limit) == ("not recommended" in title), text
+            if title != "Recommended:":
+                tied = [f[2] for _, f, _ in expected[title] if f[:2] == exact[:2]]
+                others = f"[and {len(tied) - 1:,} with the same odds]" if tied[1:] else ""
+                assert (cost, note) == (min(tied), others), text
+                listed.append(exact[:2])
+    assert listed == sorted(best), text
+
+
+rng = random.Random(1)
+for _ in range(100):
+    check(rng, rng.randint(1, 4), rng.randint(0, 3), [0, 0, 1, 10, 10, 333, 500, 1000])
+check(rng, 5, 3, [0, 10])
+check(rng, 6, 3, range(1, 50))

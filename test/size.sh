@@ -1,0 +1,26 @@
+#!/bin/sh
+# Runs the built program on six sensors with a shared fault for each of their 63 sets.
+set -eu
+
+awk 'BEGIN {
+  print "limit 0.01"
+  for (s = 0; s < 6; s++) printf "sensor s%d cost=%d stuck=0.01%d23456789 trip=0.00%d987654321\n", s, s, s, s
+  for (set = 1; set < 64; set++) {
+    members = ""
+    for (s = 0; s < 6; s++) if (int(set / 2 ^ s) % 2) members = members ",s" s
+    printf "shared f%d sensors=%s stuck=1.%d23456e-6 trip=%d.7654321e-7\n", set, substr(members, 2), set, set
+  }
+}' > room.txt
+
+start=$(date +%s)
+"$PROGRAM" room.txt --all --exact > report.txt
+echo "every design, exactly, took $(( $(date +%s) - start )) s"
+grep -q '^19,291 distinct designs from 6 sensors' report.txt
+[ "$(grep -c '^  0.*[^]]$' report.txt)" = 19291 ]
+
+# A report that can't be written isn't a success.
+if [ -c /dev/full ]; then
+  code=0
+  "$PROGRAM" room.txt > /dev/full 2> errors.txt || code=$?
+  [ "$code" = 3 ]
+fi
