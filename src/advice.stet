@@ -55,7 +55,10 @@ pub fn recommend(ranked: [Rated], limit: Limit) -> Advice? {
   first = try ranked.find_where(rated => limit.allows(rated))
   var quietest = first, cheapest = first
   for at, rated in ranked {
+    // The quietest so far is within the limit.
     invariant 0 <= quietest < ranked.size and is_within(ranked[quietest], limit)
+
+    // So is the cheapest.
     invariant 0 <= cheapest < ranked.size and is_within(ranked[cheapest], limit)
     invariant every i in 0..at {
       if is_within(ranked[i], limit) {

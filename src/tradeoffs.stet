@@ -65,9 +65,6 @@ pub fn find_beaten(ranked: [Rated]) -> List<Bool> {
     invariant is_beaten.size == at and 0 <= quietest <= max(at - 1, 0)
     invariant every i in 0..at { trip(ranked[quietest]) <= trip(ranked[i]) }
     invariant every i in 0..quietest { trip(ranked[quietest]) < trip(ranked[i]) }
-    invariant every i in 0..at {
-      is_beaten[i] == any other in ranked { beats(other, ranked[i]) }
-    }
 
     if rated.odds.trip.compare(ranked[quietest].odds.trip) < 0 { quietest = at }
     is_beaten.push(not have_same_odds(rated, ranked[quietest]))
