@@ -21,3 +21,14 @@ The spec leaves these open. Each says what the program does today.
 5. A sensor appears only once in a design.
 6. A sensor is never stuck and falsely tripped at once.
 7. A mistake in the form of my list is refused, and never skipped or guessed at.
+
+## Other rules that a user would notice
+- A design that's exactly at the limit is within it.
+- If several designs within the limit trip least, the one that misses least is recommended, and then
+  the cheapest. If several cost least, it's the one that misses least, and then trips least. After
+  that, fewer sensors win.
+- A name is made of letters, digits, `-` and `_`. Case doesn't tell two names apart, and sensors and
+  shared faults can't share one.
+- An exponent has one or two digits. A smaller chance can be written out in full.
+- A list is refused if its costs add up to more than 92,233,720,368,547,758.07.
+- Only the first mistake in a list is reported.

@@ -1,4 +1,104 @@
 # Switches That Fail Both Ways
 
-Compares arrangements of door sensors by their exact odds of missing an opening and of tripping
-needlessly.
+Extra door switches make a laser room more likely to shut off when it should, and more likely to
+interrupt an experiment. This command takes up to six sensors, builds every distinct arrangement of
+them from any, all and majority votes (19,291 for six), and works out two exact odds for each:
+
+- **miss:** the door is open, and the laser stays on.
+- **needless trip:** the door is shut, and the laser goes off.
+
+It lists the designs that nothing else beats on both. Of the designs within your limit for missed
+openings, it recommends the one that trips least and the one that costs least.
+
+## Running it
+
+    stet release -o out/switches
+    out/switches examples/three.txt
+
+That file is:
+
+```
+# The most that the officer accepts for the chance of missing an opening.
+limit 1e-3
+
+sensor reed   cost=25  stuck=0.01  trip=0.002
+sensor hall   cost=40  stuck=0.005 trip=0.004
+sensor latch  cost=120 stuck=0.002 trip=1%
+
+# A stray magnet holds both magnetic switches shut, and a loose frame shakes two of them open.
+shared magnet sensors=reed,hall  stuck=5e-4 trip=0
+shared frame  sensors=reed,latch stuck=0    trip=1e-3
+```
+
+and the report is:
+
+```
+18 distinct designs from 3 sensors, 13 unbeaten on both odds.
+The limit for missed openings is 0.001.
+Odds are rounded up to 6 figures.
+
+Recommended:
+  miss        needless trip    cost  design
+  5.79761e-4  1.05532e-3     185.00  majority(reed, hall, latch)  [fewest needless trips]
+  5.49975e-4  6.97256e-3      65.00  any(reed, hall)  [lowest cost]
+
+Best tradeoffs within the limit:
+  miss        needless trip    cost  design
+  1.09995e-6  1.69132e-2     185.00  any(reed, hall, latch)
+  1.09950e-5  1.49421e-2     160.00  any(hall, latch)
+  2.09900e-5  1.29671e-2     145.00  any(reed, latch)
+  3.08851e-5  1.09960e-2     185.00  any(all(reed, hall), latch)
+  5.49975e-4  6.97256e-3      65.00  any(reed, hall)
+  5.59871e-4  5.00147e-3     185.00  any(all(reed, latch), hall)
+  5.69866e-4  3.02641e-3     185.00  any(reed, all(hall, latch))
+  5.79761e-4  1.05532e-3     185.00  majority(reed, hall, latch)
+
+Best tradeoffs above the limit, not recommended:
+  miss        needless trip    cost  design
+  2.54888e-3  1.04740e-3     185.00  all(any(reed, hall), latch)
+  5.51740e-3  5.18461e-5     185.00  all(any(reed, latch), hall)
+  7.48651e-3  4.39301e-5     160.00  all(hall, latch)
+  1.54426e-2  1.19461e-5      65.00  all(reed, hall)
+  1.74117e-2  4.02999e-6     185.00  all(reed, hall, latch)
+```
+
+`any` shuts the laser off if any of its inputs says that the door is open, `all` if they all do, and
+`majority` if more than half do. examples/six.txt is a full-size room.
+
+| Option | What it does |
+|-|-|
+| `--ties` | Gives each of several designs with the same odds its own line. Otherwise the cheapest stands for them. |
+| `--all` | Lists every design, even those that are beaten. |
+| `--exact` | Prints every digit of the odds. Designs are always compared exactly. |
+
+Give `-` as the file to read standard input. The exit code is 0 if a design is recommended, 1 if
+none is within the limit, 2 for a mistake in the list or the options, and 3 if output was lost.
+
+## Writing the list
+
+- A chance is written as `0.002`, `2e-3` or `0.2%`. A cost has up to two decimals.
+- `stuck` is the chance that a sensor says "shut" whatever the door does, and `trip` the chance that
+  it says "open". Every field is required, and a line's two chances add up to at most 1.
+- A `shared` fault sticks or trips all of its sensors together, on top of their own faults. It comes
+  after the sensors that it names, and there can be any number of them.
+- Different lines' faults are taken to be independent. If one sticks a sensor and another would trip
+  it, it's stuck. The votes and their wiring are taken to be free and never to fail.
+
+NOTES.md lists the choices that were made where the spec is silent.
+
+## How far it's checked
+
+**Proved,** for whatever designs and odds were worked out:
+- A design above the limit is never picked for recommendation, and something is picked whenever any
+  design is within it. No design within the limit trips less than the one pick, or costs less than
+  the other.
+- A design is marked as beaten just when another is better on one of the odds and no worse on the
+  other.
+- No sensor is ever counted as both stuck and falsely tripped.
+
+**Tested on every design of up to six sensors:** none is missing, no two are logically identical,
+each names a sensor only once, and each does what its printed formula says.
+
+**Only tested, on examples and generated rooms:** reading the list, working out the odds and costs,
+rounding, and printing the report. test/reference.py checks the built program's reports against a
+separate model that lists every combination of faults.
