@@ -6,6 +6,11 @@ import big { Nat, power }
 // The probability units / 10^places.
 pub data Chance { units: Nat, places: Size }
 
+// Says whether this chance is just units / 10^places.
+pub spec fn Chance.equals(self, units: Int, places: Int) -> Bool {
+  units * power(10, @places) == @units.value() * power(10, places)
+}
+
 pub fn ten_to_the(exponent: Size) -> Nat {
   claim result.value() == power(10, exponent)
 
@@ -40,6 +45,7 @@ pub fn Chance.parse(text: Str) -> Chance? {
 // Returns the same chance as a count of 10^-places.
 pub fn Chance.units_at(self, places: Size) -> Nat {
   require places >= @places
+  claim @equals(result.value(), places) by { big.exponents_add(10, @places, places - @places) }
 
   @units.mul(ten_to_the(places - @places))
 }

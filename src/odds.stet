@@ -2,15 +2,27 @@
 
 import big { Nat, power }
 import ./chance { Chance }
-import ./designs { Design, SensorSet, set_count }
+import ./designs { Design, SensorSet, is_member, max_sensors, set_count }
 
 // A sensor's own fault, or one that several share. At any time it sticks all of its sensors, trips
 // them all, or does neither, independently of the other faults. Its chances count 10^-places.
 pub type Fault { sensors: SensorSet, sticks: Nat, trips: Nat, idle: Nat, places: Size }
   claim @sticks.value() + @trips.value() + @idle.value() == power(10, @places)
 
+pub spec fn is_above_one(a: Chance, b: Chance) -> Bool {
+  a.units.value() * power(10, b.places) + b.units.value() * power(10, a.places)
+    > power(10, a.places) * power(10, b.places)
+}
+
 // Returns none if the chances add up to more than 1, as a fault never sticks and trips at once.
 pub fn Fault.of(sensors: SensorSet, stuck: Chance, trip: Chance) -> Fault? {
+  claim (result is none) == is_above_one(stuck, trip)
+  claim if result is some(fault) {
+    fault.sensors == sensors
+      and stuck.equals(fault.sticks.value(), fault.places)
+      and trip.equals(fault.trips.value(), fault.places)
+  }
+
   places = max(stuck.places, trip.places)
   sticks = stuck.units_at(places)
   trips = trip.units_at(places)
@@ -26,12 +38,20 @@ type Condition { stuck: SensorSet = 0, tripped: SensorSet = 0 }
 // Sticking wins over tripping, whichever comes first, so no trip can hide a missed opening.
 fn Condition.stick(self, sensors: SensorSet) -> Condition {
   claim result.stuck == (@stuck | sensors)
+  claim every sensor in 0..max_sensors {
+    is_member(sensor, result.tripped)
+      == (is_member(sensor, @tripped) and not is_member(sensor, sensors))
+  }
 
   Condition { stuck: @stuck | sensors, tripped: @tripped & ~sensors }
 }
 
 fn Condition.trip(self, sensors: SensorSet) -> Condition {
   claim result.stuck == @stuck
+  claim every sensor in 0..max_sensors {
+    is_member(sensor, result.tripped)
+      == (is_member(sensor, @tripped | sensors) and not is_member(sensor, @stuck))
+  }
 
   Condition { stuck: @stuck, tripped: @tripped | (sensors & ~@stuck) }
 }
