@@ -5,6 +5,7 @@
 //     sensor hall   cost=40 stuck=0.5% trip=0.3%
 //     shared magnet sensors=reed,hall stuck=0.001 trip=0  # A comment.
 
+import decimal
 import unicode
 import ./chance { Chance }
 import ./designs { SensorSet, max_sensors }
@@ -179,7 +180,8 @@ fn parse_fault(sensors: SensorSet, fields: Fields) -> Fault {
 fn parse_chance(text: Str) -> Chance { Chance.parse(text) else fail Problem.bad_chance(text) }
 
 fn parse_cost(text: Str) -> Cost {
-  cost = Cost.read(text) else fail Problem.bad_cost(text)
-  if cost < 0 { fail Problem.bad_cost(text) }
-  cost
+  // Cost.read would take "1.200" for 1.20, though it may well mean 1,200.
+  cents = decimal.read_entered(text, Cost.places) else fail Problem.bad_cost(text)
+  if cents < 0 { fail Problem.bad_cost(text) }
+  Cost.units(cents)
 }

@@ -61,6 +61,11 @@ test "a bad cost is refused" {
   expect problem_with("sensor b cost={cost} stuck=0 trip=0") == :bad_cost(cost)
 }
 
+test "a cost with three decimals is refused, even if the last is 0" {
+  cost = each("1.200", "60.000")  // Many people write 1,200 and 60,000 that way.
+  expect problem_with("sensor b cost={cost} stuck=0 trip=0") == :bad_cost(cost)
+}
+
 test "costs that can't be added up are refused" {
   expect problem_with("sensor b cost=92233720368547757.07 stuck=0 trip=0") is none
   expect problem_with("sensor b cost=92233720368547757.08 stuck=0 trip=0") == :costs_too_large
