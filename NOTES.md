@@ -31,4 +31,6 @@ The spec leaves these open. Each says what the program does today.
   shared faults can't share one.
 - An exponent has one or two digits. A smaller chance can be written out in full.
 - A list is refused if its costs add up to more than 92,233,720,368,547,758.07.
+- A line ends with LF or CR LF. A comment that runs on past any other line break is refused, since
+  it could hide a sensor or a fault.
 - Only the first mistake in a list is reported.

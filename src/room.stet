@@ -21,6 +21,7 @@ pub data Room { sensors: Sensors, faults: List<Fault>, limit: Chance }
 
 pub type Problem =
   | not_utf8
+  | break_in_comment
   | unknown_line(Text)
   | bad_name(Text)
   | repeated_name(Text)
@@ -42,6 +43,7 @@ pub type Problem =
 fn Problem.message(self) -> LogLine {
   match self {
     :not_utf8 => "the list isn't UTF-8 text"
+    :break_in_comment => "a comment runs on past a line break that isn't LF or CR LF"
     :unknown_line(word) => "a line begins with limit, sensor or shared, not {word}"
     :bad_name(word) => "expected a name made of letters, digits, - and _, but found {word}"
     :repeated_name(name) => "the name {name} is already taken"
@@ -82,8 +84,7 @@ type Draft {
 pub fn parse(text: Str) -> Room {
   var draft = Draft {}
   for index, line in text.trim_prefix("\u{feff}").lines() {
-    (content, _) = line.cut('#')
-    draft.add_line(unicode.words(content)) catch problem {
+    draft.add_line(words_before_comment(line)) catch problem {
       fail Mistake { line: index + 1, problem }
     }
   }
@@ -91,6 +92,18 @@ pub fn parse(text: Str) -> Room {
   if draft.sensors.is_empty() { fail Mistake { line: none, problem: :no_sensors } }
   limit = draft.limit else fail Mistake { line: none, problem: :no_limit }
   Room { sensors: draft.sensors, faults: draft.faults, limit }
+}
+
+// An editor may start a new line where `lines` doesn't. If a comment ran on there, a fault that the
+// officer can see in the list would be left out of the odds.
+fn words_before_comment(line: Str) -> List<Str> {
+  (content, comment) = unicode.trim(line).cut('#')
+  if (comment else "").chars.any(is_line_break) { fail Problem.break_in_comment }
+  unicode.words(content)
+}
+
+fn is_line_break(char: Char) -> Bool {
+  char is '\r' | '\u{b}' | '\u{c}' | '\u{85}' | '\u{2028}' | '\u{2029}'
 }
 
 fn Draft.add_line(edit self, words: [Str]) {

@@ -81,6 +81,12 @@ test "a mistake in a shared fault is refused" {
   expect problem_with("shared a sensors=a stuck=0 trip=0") == :repeated_name("a")
 }
 
+test "a comment can't swallow what an editor shows as the next line" {
+  line_break = each("\r", "\u{b}", "\u{c}", "\u{85}", "\u{2028}", "\u{2029}")
+  expect problem_with("#{line_break}shared s sensors=a stuck=0.5 trip=0") == :break_in_comment
+  expect problem_with("# Nothing follows.{line_break} \n") is none
+}
+
 test "there is exactly one limit" {
   expect problem_with("limit 0.1") == :repeated_limit
   expect problem_with(each("limit", "limit 1 %")) == :bad_limit
