@@ -1,5 +1,7 @@
 // The exact odds that a design misses an opening, and that it trips with the door shut.
 
+part proofs/odds
+
 import big { Nat, power }
 import ./chance { Chance }
 import ./designs { Design, SensorSet, is_member, max_sensors, set_count }
@@ -28,6 +30,36 @@ pub fn Fault.of(sensors: SensorSet, stuck: Chance, trip: Chance) -> Fault? {
   trips = trip.units_at(places)
   idle = try chance.ten_to_the(places).checked_sub(sticks.add(trips))
   Fault { sensors, sticks, trips, idle, places }
+}
+
+// The odds that come of these faults count 10^-places_of(faults).
+pub spec fn places_of(faults: [Fault]) -> Int { faults.sum(fault => fault.places) }
+
+// What the door is doing, and just which sensors say "open".
+pub type Reading = door_open(SensorSet) | door_shut(SensorSet)
+
+// The chance of a reading, if earlier faults have stuck those in
+// `stuck` and tried to trip those in `pushed`. It goes through every combination of what the faults
+// do, and multiplies their chances.
+pub spec fn chance_of(
+  reading: Reading,
+  faults: [Fault],
+  stuck: SensorSet,
+  pushed: SensorSet,
+) -> Int {
+  claim result >= 0
+
+  if faults.is_empty() {
+    return Int(match reading {
+      :door_open(saying_open) => saying_open == ((set_count - 1) & ~stuck)
+      :door_shut(saying_open) => saying_open == (pushed & ~stuck)
+    })
+  }
+
+  fault = faults[0]
+  fault.idle.value() * chance_of(reading, faults[1..], stuck, pushed)
+    + fault.sticks.value() * chance_of(reading, faults[1..], stuck | fault.sensors, pushed)
+    + fault.trips.value() * chance_of(reading, faults[1..], stuck, pushed | fault.sensors)
 }
 
 // A stuck sensor says "shut" whatever the door does, and a tripped one says "open".
@@ -59,8 +91,24 @@ fn Condition.trip(self, sensors: SensorSet) -> Condition {
 // Applies one more fault to the weights of the conditions. There are at most 3^6 of those, so the
 // work doesn't triple with each fault as it would if every combination of faults were listed.
 fn with_fault(weights: Map<Condition, Nat>, fault: Fault) -> Map<Condition, Nat> {
+  claim every reading: Reading {
+    every later: List<Fault> {
+      shares(result.entry_list(), reading, later)
+        == shares(weights.entry_list(), reading, [fault] + later)
+    }
+  }
+
   var next = Map<Condition, Nat>()
   for condition, weight in weights {
+    invariant every reading: Reading {
+      every later: List<Fault> {
+        shares(next.entry_list(), reading, later)
+            + shares(_rest.entry_list(), reading, [fault] + later)
+          == shares(weights.entry_list(), reading, [fault] + later)
+      }
+    }
+
+    proof fault_splits_shares(condition, weight.value(), fault)
     add_to(edit next, condition, weight.mul(fault.idle))
     add_to(edit next, condition.stick(fault.sensors), weight.mul(fault.sticks))
     add_to(edit next, condition.trip(fault.sensors), weight.mul(fault.trips))
@@ -70,32 +118,93 @@ fn with_fault(weights: Map<Condition, Nat>, fault: Fault) -> Map<Condition, Nat>
 }
 
 fn add_to(edit weights: Map<Condition, Nat>, condition: Condition, weight: Nat) {
+  claim every reading: Reading {
+    every later: List<Fault> {
+      shares(weights.entry_list(), reading, later)
+        == shares((old weights).entry_list(), reading, later)
+          + share(condition, weight.value(), reading, later)
+    }
+  }
+
   edit total = weights.get_or_insert(condition, Nat.zero())
+  proof shares_add(condition, total.value(), weight.value())
   total = total.add(weight)
 }
 
 // For each set of sensors, the chance that just those say "open". The chances count 10^-places.
-pub type Readings { door_open: List<Nat>, door_shut: List<Nat>, pub readonly places: Size }
+pub type Readings {
+  door_open: List<Nat>,
+  door_shut: List<Nat>,
+  pub readonly places: Size,
+  pub readonly faults: ProofOnly<List<Fault>>,
+}
+  claim @places == places_of(@faults)
+  claim @door_open.size == set_count and @door_shut.size == set_count
+  claim every set in 0..set_count {
+    @door_open[set].value() == chance_of(:door_open(set), @faults, 0, 0)
+      and @door_shut[set].value() == chance_of(:door_shut(set), @faults, 0, 0)
+  }
 
 pub fn Readings.of(faults: [Fault]) -> Readings {
+  claim result.faults == faults
+
   var weights = Map.of_pairs([(Condition {}, Nat.from_u64(1))])
-  for fault in faults { weights = with_fault(weights, fault) }
+  for at, fault in faults {
+    invariant every reading: Reading {
+      shares(weights.entry_list(), reading, faults[at..]) == chance_of(reading, faults, 0, 0)
+    }
+
+    prove faults[at..] == [fault] + faults[at + 1..]
+    weights = with_fault(weights, fault)
+  }
 
   var door_open = List.filled(set_count, Nat.zero()), door_shut = List.filled(set_count, Nat.zero())
   for condition, weight in weights {
+    invariant door_open.size == set_count and door_shut.size == set_count
+    invariant every set in 0..set_count {
+      door_open[set].value() + shares(_rest.entry_list(), :door_open(set), [])
+        == shares(weights.entry_list(), :door_open(set), [])
+    }
+
+    invariant every set in 0..set_count {
+      door_shut[set].value() + shares(_rest.entry_list(), :door_shut(set), [])
+        == shares(weights.entry_list(), :door_shut(set), [])
+    }
+
+    proof last_shares(condition, weight.value())
     not_stuck = (set_count - 1) & ~condition.stuck
     door_open[not_stuck] = door_open[not_stuck].add(weight)
     door_shut[condition.tripped] = door_shut[condition.tripped].add(weight)
   }
 
-  Readings { door_open, door_shut, places: faults.sum(fault => fault.places) }
+  Readings {
+    door_open,
+    door_shut,
+    places: faults.sum(fault => fault.places),
+    faults: proof_only(faults),
+  }
 }
 
 // Both count 10^-places, with the places of the Readings that they came from. That's the same for
 // every design, so comparing two designs' odds is comparing whole numbers.
 pub data Odds { miss: Nat, trip: Nat }
 
+// The chance that the door is open and the design leaves the laser on.
+pub spec fn chance_of_miss(design: Design, faults: [Fault]) -> Int {
+  range_list(0, set_count)
+    .sum(set => if design.shuts_off(set) { 0 } else { chance_of(:door_open(set), faults, 0, 0) })
+}
+
+// The chance that the door is shut and the design turns the laser off.
+pub spec fn chance_of_trip(design: Design, faults: [Fault]) -> Int {
+  range_list(0, set_count)
+    .sum(set => if design.shuts_off(set) { chance_of(:door_shut(set), faults, 0, 0) } else { 0 })
+}
+
 pub fn Readings.odds(self, design: Design) -> Odds {
+  claim result.miss.value() == chance_of_miss(design, @faults)
+  claim result.trip.value() == chance_of_trip(design, @faults)
+
   var miss = Nat.zero(), trip = Nat.zero()
   for saying_open in 0..set_count {
     if design.shuts_off(saying_open) {
