@@ -38,9 +38,8 @@ pub spec fn places_of(faults: [Fault]) -> Int { faults.sum(fault => fault.places
 // What the door is doing, and just which sensors say "open".
 pub type Reading = door_open(SensorSet) | door_shut(SensorSet)
 
-// The chance of a reading, if earlier faults have stuck those in
-// `stuck` and tried to trip those in `pushed`. It goes through every combination of what the faults
-// do, and multiplies their chances.
+// The chance of a reading, if earlier faults have stuck the sensors in `stuck` and tried to trip
+// those in `pushed`. It goes through every combination of what the faults do.
 pub spec fn chance_of(
   reading: Reading,
   faults: [Fault],
@@ -145,6 +144,10 @@ pub type Readings {
       and @door_shut[set].value() == chance_of(:door_shut(set), @faults, 0, 0)
   }
 
+  // No chance is lost or counted twice: on each side of the door, they add up to 1.
+  claim range_list(0, set_count).sum(set => @door_open[set].value()) == power(10, @places)
+  claim range_list(0, set_count).sum(set => @door_shut[set].value()) == power(10, @places)
+
 pub fn Readings.of(faults: [Fault]) -> Readings {
   claim result.faults == faults
 
@@ -177,6 +180,8 @@ pub fn Readings.of(faults: [Fault]) -> Readings {
     door_shut[condition.tripped] = door_shut[condition.tripped].add(weight)
   }
 
+  proof chances_add_up_to_one(true, faults, 0, 0)
+  proof chances_add_up_to_one(false, faults, 0, 0)
   Readings {
     door_open,
     door_shut,
@@ -204,6 +209,7 @@ pub spec fn chance_of_trip(design: Design, faults: [Fault]) -> Int {
 pub fn Readings.odds(self, design: Design) -> Odds {
   claim result.miss.value() == chance_of_miss(design, @faults)
   claim result.trip.value() == chance_of_trip(design, @faults)
+  claim result.miss.value() <= power(10, @places) and result.trip.value() <= power(10, @places)
 
   var miss = Nat.zero(), trip = Nat.zero()
   for saying_open in 0..set_count {

@@ -86,3 +86,19 @@ test "the odds match a list of every combination of faults" (causes: Causes, pic
   expect readings.places == 2 * causes.size
   expect "{odds.miss} {odds.trip}" == "{miss} {trip}"
 }
+
+test "listing one more fault, wherever it goes, never lowers the odds of a miss" (
+  causes: Causes,
+  extra: Cause,
+  position: u8,
+) {
+  var faults = causes.map(c => fault(c.sensors, "{c.stuck}%", "{c.trip}%"))
+  without = Readings.of(faults)
+  at = Int(position) % (faults.size + 1)
+  faults.insert(at, fault(extra.sensors, "{extra.stuck}%", "{extra.trip}%"))
+  with_extra = Readings.of(faults)
+  for design in designs.enumerate(4) {
+    before = Chance { units: without.odds(design).miss, places: without.places }
+    expect with_extra.odds(design).miss.compare(before.units_at(with_extra.places)) >= 0
+  }
+}

@@ -70,3 +70,83 @@ proof fn last_shares(condition: Condition, weight: Int) {
       == if saying_open == condition.tripped { weight } else { 0 }
   }
 }
+
+spec fn reading_at(is_open: Bool, set: SensorSet) -> Reading {
+  if is_open { :door_open(set) } else { :door_shut(set) }
+}
+
+// The chances of the readings of the first `sets` sets, on one side of the door.
+spec fn total_chance(
+  is_open: Bool,
+  sets: Int,
+  faults: [Fault],
+  stuck: SensorSet,
+  pushed: SensorSet,
+) -> Int {
+  require 0 <= sets <= set_count
+  claim result
+    == range_list(0, sets).sum(set => chance_of(reading_at(is_open, set), faults, stuck, pushed))
+
+  if sets == 0 { return 0 }
+  total_chance(is_open, sets - 1, faults, stuck, pushed)
+    + chance_of(reading_at(is_open, sets - 1), faults, stuck, pushed)
+}
+
+proof fn fault_splits_total(
+  is_open: Bool,
+  sets: Int,
+  faults: [Fault],
+  stuck: SensorSet,
+  pushed: SensorSet,
+) {
+  require 0 <= sets <= set_count, faults.size > 0
+
+  spec fault = faults[0]
+  claim total_chance(is_open, sets, faults, stuck, pushed)
+    == fault.idle.value() * total_chance(is_open, sets, faults[1..], stuck, pushed)
+      + fault.sticks.value() * total_chance(
+        is_open,
+        sets,
+        faults[1..],
+        stuck | fault.sensors,
+        pushed,
+      )
+      + fault.trips.value() * total_chance(
+        is_open,
+        sets,
+        faults[1..],
+        stuck,
+        pushed | fault.sensors,
+      )
+
+  if sets > 0 { fault_splits_total(is_open, sets - 1, faults, stuck, pushed) }
+}
+
+proof fn one_reading_is_certain(is_open: Bool, sets: Int, stuck: SensorSet, pushed: SensorSet) {
+  require 0 <= sets <= set_count
+
+  spec certain = (if is_open { set_count - 1 } else { pushed }) & ~stuck
+  claim total_chance(is_open, sets, [], stuck, pushed) == Int(certain < sets)
+
+  if sets > 0 { one_reading_is_certain(is_open, sets - 1, stuck, pushed) }
+}
+
+proof fn chances_add_up_to_one(
+  is_open: Bool,
+  faults: [Fault],
+  stuck: SensorSet,
+  pushed: SensorSet,
+) {
+  claim total_chance(is_open, set_count, faults, stuck, pushed) == power(10, places_of(faults))
+
+  if faults.first() is some(fault) {
+    fault_splits_total(is_open, set_count, faults, stuck, pushed)
+    chances_add_up_to_one(is_open, faults[1..], stuck, pushed)
+    chances_add_up_to_one(is_open, faults[1..], stuck | fault.sensors, pushed)
+    chances_add_up_to_one(is_open, faults[1..], stuck, pushed | fault.sensors)
+    prove places_of(faults) == fault.places + places_of(faults[1..])
+    big.exponents_add(10, fault.places, places_of(faults[1..]))
+  } else {
+    one_reading_is_certain(is_open, set_count, stuck, pushed)
+  }
+}
