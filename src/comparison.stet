@@ -1,16 +1,25 @@
 // Everything that the program finds out about a room.
 
 import ./advice { Advice, Limit, is_within }
-import ./odds { Readings }
+import ./designs
+import ./odds { Readings, places_of }
 import ./room { Room }
-import ./tradeoffs { Rated, beats }
+import ./tradeoffs { Rated, beats, is_rated_for }
 
 pub type Comparison {
+  pub readonly room: Room,
   pub readonly ranked: List<Rated>,  // Every design, safest first.
   pub readonly is_beaten: List<Bool>,
   pub readonly limit: Limit,
   pub readonly advice: Advice?,
 }
+  // Each of the room's designs is here once, with its own odds and cost.
+  claim is_permutation(@ranked.map(rated => rated.design), designs.enumerate(@room.sensors.size))
+  claim every rated in @ranked { is_rated_for(rated, @room) }
+
+  // The limit is the officer's, and is set against the odds in the places that they're counted in.
+  claim @limit.stated == @room.limit and @limit.places == places_of(@room.faults)
+
   // A design counts as beaten just when another one beats it.
   claim @is_beaten.size == @ranked.size
   claim every at in 0..@ranked.size {
@@ -27,12 +36,12 @@ pub type Comparison {
   }
 
 pub fn Comparison.of(room: Room) -> Comparison {
-  claim result.limit.stated == room.limit
+  claim result.room == room
 
   readings = Readings.of(room.faults)
   ranked = tradeoffs.rank(room, readings)
   limit = Limit(room.limit, readings.places)
   is_beaten = tradeoffs.find_beaten(ranked)
   picks = advice.recommend(ranked, limit)
-  Comparison { ranked, is_beaten, limit, advice: picks }
+  Comparison { room, ranked, is_beaten, limit, advice: picks }
 }

@@ -14,7 +14,11 @@ pub type SensorSet = Int where 0 <= it < set_count
 
 pub fn only(sensor: SensorIndex) -> SensorSet { 1 << sensor }
 
-pub fn is_member(sensor: SensorIndex, set: SensorSet) -> Bool { (set & only(sensor)) != 0 }
+pub fn is_member(sensor: SensorIndex, set: SensorSet) -> Bool {
+  claim result == ((set >> sensor) % 2 == 1)
+
+  (set & only(sensor)) != 0
+}
 
 table Vote | word: Str {
   any_of   | "any"

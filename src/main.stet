@@ -45,7 +45,7 @@ fn main() -> u8 {
     is_exact: options.exact,
   }
 
-  io.with_stdout(add => add(report.write(listed, comparison, detail))) catch e {
+  io.with_stdout(add => add(report.write(comparison, detail))) catch e {
     return io.report(Outcome.output_lost.exit_code, "switches: the output is incomplete: {e}")
   }
 

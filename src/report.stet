@@ -5,7 +5,6 @@ import unicode
 import ./advice { Advice }
 import ./chance { Chance }
 import ./comparison { Comparison }
-import ./room { Room }
 
 const figures = 6
 
@@ -20,8 +19,9 @@ table Section   | title: Str                                        | is_beaten:
   beaten_above  | "Beaten designs above the limit, not recommended" | true            | false
 }
 
-pub fn write(room: Room, comparison: Comparison, detail: Detail) -> Text {
-  report = Report { comparison, names: room.sensors.map(sensor => sensor.name), detail }
+pub fn write(comparison: Comparison, detail: Detail) -> Text {
+  names = comparison.room.sensors.map(sensor => sensor.name)
+  report = Report { comparison, names, detail }
   var text = "{report.summary()}\n{report.recommendation()}"
   for section in Section.all {
     if section.is_beaten and not detail.lists_beaten { continue }

@@ -1,15 +1,31 @@
 // Rates every design for a room, and finds those that nothing else beats on both odds.
 
-import ./designs { Design }
-import ./odds { Odds, Readings }
+import ./designs { Design, is_member }
+import ./odds { Odds, Readings, chance_of_miss, chance_of_trip }
 import ./room { Cost, Room }
 
 pub data Rated { design: Design, odds: Odds, cost: Cost, sensor_count: Size }
 
+// Says whether these are the design's own odds, cost and number of sensors in this room.
+pub spec fn is_rated_for(rated: Rated, room: Room) -> Bool {
+  used = range_list(0, room.sensors.size).filter(index => is_member(index, rated.design.sensors))
+  miss(rated) == chance_of_miss(rated.design, room.faults)
+    and trip(rated) == chance_of_trip(rated.design, room.faults)
+    and rated.cost.units == used.sum(index => room.sensors[index].cost.units)
+    and rated.sensor_count == used.size
+}
+
 fn rate(design: Design, room: Room, readings: Readings) -> Rated {
+  proved require readings.faults == room.faults
+  claim result.design == design and is_rated_for(result, room)
+
   var costs = List<Cost>()
   for index, sensor in room.sensors {
-    if designs.is_member(index, design.sensors) { costs.push(sensor.cost) }
+    spec used = range_list(0, index).filter(earlier => is_member(earlier, design.sensors))
+
+    invariant costs == used.map(earlier => room.sensors[earlier].cost)
+
+    if is_member(index, design.sensors) { costs.push(sensor.cost) }
   }
 
   Rated { design, odds: readings.odds(design), cost: costs.sum(), sensor_count: costs.size }
@@ -23,7 +39,12 @@ pub fn is_safer(a: Rated, b: Rated) -> Bool {
 
 // Returns every design for the room, safest first.
 pub fn rank(room: Room, readings: Readings) -> List<Rated> {
+  proved require readings.faults == room.faults
   claim is_by_odds(result)
+
+  // No design is lost or repeated, and each has its own figures.
+  claim is_permutation(result.map(rated => rated.design), designs.enumerate(room.sensors.size))
+  claim every rated in result { is_rated_for(rated, room) }
 
   var ranked = designs.enumerate(room.sensors.size).map(design => rate(design, room, readings))
   ranked.sort_with(is_safer)
