@@ -2,7 +2,7 @@
 
 import big { Nat, power }
 import ./chance { Chance, ten_to_the }
-import ./tradeoffs { Rated, miss, trip }
+import ./tradeoffs { Rated, is_safest_first, miss, trip }
 
 // The officer's limit, for odds that count 10^-places. The two may have different places, so they
 // are compared by cross-multiplying, which rounds neither.
@@ -31,9 +31,31 @@ pub fn Limit.allows(self, rated: Rated) -> Bool {
 // The positions of the design that trips least and of the one that costs least.
 pub data Advice { quietest: Size, cheapest: Size }
 
+// Says whether `pick` is within the limit, and no design that is trips less. A tie goes to fewer
+// misses, then to the lower cost, and then to fewer sensors.
+pub spec fn is_quietest(pick: Rated, ranked: [Rated], limit: Limit) -> Bool {
+  is_within(pick, limit) and every other in ranked {
+    if is_within(other, limit) {
+      (trip(pick), miss(pick), pick.cost, pick.sensor_count)
+        <= (trip(other), miss(other), other.cost, other.sensor_count)
+    }
+  }
+}
+
+// The same for cost. A tie goes to fewer misses, then to fewer trips, and then to fewer sensors.
+pub spec fn is_cheapest(pick: Rated, ranked: [Rated], limit: Limit) -> Bool {
+  is_within(pick, limit) and every other in ranked {
+    if is_within(other, limit) {
+      (pick.cost, miss(pick), trip(pick), pick.sensor_count)
+        <= (other.cost, miss(other), trip(other), other.sensor_count)
+    }
+  }
+}
+
 // Returns none if no design is within the limit. The earliest design wins a tie, which in a ranked
 // list is the safest.
 pub fn recommend(ranked: [Rated], limit: Limit) -> Advice? {
+  proved require is_safest_first(ranked)
   claim (result is none) == every rated in ranked { not is_within(rated, limit) }
 
   // A design above the limit is never recommended, whatever it saves.
@@ -45,11 +67,8 @@ pub fn recommend(ranked: [Rated], limit: Limit) -> Advice? {
   }
 
   claim if result is some(advice) {
-    every rated in ranked {
-      if is_within(rated, limit) {
-        trip(ranked[advice.quietest]) <= trip(rated) and ranked[advice.cheapest].cost <= rated.cost
-      }
-    }
+    is_quietest(ranked[advice.quietest], ranked, limit)
+      and is_cheapest(ranked[advice.cheapest], ranked, limit)
   }
 
   first = try ranked.find_where(rated => limit.allows(rated))
@@ -64,6 +83,15 @@ pub fn recommend(ranked: [Rated], limit: Limit) -> Advice? {
       if is_within(ranked[i], limit) {
         trip(ranked[quietest]) <= trip(ranked[i]) and ranked[cheapest].cost <= ranked[i].cost
       }
+    }
+
+    // Each is the earliest of those that tie with it.
+    invariant every i in 0..quietest {
+      if is_within(ranked[i], limit) { trip(ranked[quietest]) < trip(ranked[i]) }
+    }
+
+    invariant every i in 0..cheapest {
+      if is_within(ranked[i], limit) { ranked[cheapest].cost < ranked[i].cost }
     }
 
     if not limit.allows(rated) { continue }

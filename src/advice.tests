@@ -47,3 +47,15 @@ test "a tie goes to the design that misses least" {
   sensors = "sensor a cost=1 stuck=0.2 trip=0\nsensor b cost=1 stuck=0.1 trip=0"
   expect advice_for("1", sensors) == "any(a, b); b"
 }
+
+test "after the odds, a tie goes to the cheaper design and then to fewer sensors" {
+  expect advice_for("1", "sensor a cost=2 stuck=0 trip=0\nsensor b cost=1 stuck=0 trip=0") == "b; b"
+
+  // Everything is free, and any(a, c) never fails, but neither does c by itself.
+  sensors = """
+    sensor a cost=0 stuck=0.1 trip=0
+    sensor b cost=0 stuck=0.1 trip=0
+    sensor c cost=0 stuck=0 trip=0
+    """
+  expect advice_for("1", sensors) == "c; c"
+}

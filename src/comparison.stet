@@ -1,10 +1,10 @@
 // Everything that the program finds out about a room.
 
-import ./advice { Advice, Limit, is_within }
+import ./advice { Advice, Limit, is_cheapest, is_quietest, is_within }
 import ./designs
 import ./odds { Readings, places_of }
 import ./room { Room }
-import ./tradeoffs { Rated, beats, is_rated_for }
+import ./tradeoffs { Rated, beats, is_rated_for, is_safest_first }
 
 pub type Comparison {
   pub readonly room: Room,
@@ -16,6 +16,7 @@ pub type Comparison {
   // Each of the room's designs is here once, with its own odds and cost.
   claim is_permutation(@ranked.map(rated => rated.design), designs.enumerate(@room.sensors.size))
   claim every rated in @ranked { is_rated_for(rated, @room) }
+  claim is_safest_first(@ranked)
 
   // The limit is the officer's, and is set against the odds in the places that they're counted in.
   claim @limit.stated == @room.limit and @limit.places == places_of(@room.faults)
@@ -33,6 +34,19 @@ pub type Comparison {
       and is_within(@ranked[picks.quietest], @limit)
       and picks.cheapest < @ranked.size
       and is_within(@ranked[picks.cheapest], @limit)
+  }
+
+  // The picks are the quietest and the cheapest within the limit.
+  claim if @advice is some(picks) {
+    is_quietest(@ranked[picks.quietest], @ranked, @limit)
+      and is_cheapest(@ranked[picks.cheapest], @ranked, @limit)
+  }
+
+  // The officer is never sent to a design when a better one could be had for the same money.
+  claim if @advice is some(picks) {
+    not @is_beaten[picks.quietest] and every other in @ranked {
+      if beats(other, @ranked[picks.cheapest]) { other.cost > @ranked[picks.cheapest].cost }
+    }
   }
 
 pub fn Comparison.of(room: Room) -> Comparison {

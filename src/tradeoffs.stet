@@ -40,7 +40,7 @@ pub fn is_safer(a: Rated, b: Rated) -> Bool {
 // Returns every design for the room, safest first.
 pub fn rank(room: Room, readings: Readings) -> List<Rated> {
   proved require readings.faults == room.faults
-  claim is_by_odds(result)
+  claim is_safest_first(result)
 
   // No design is lost or repeated, and each has its own figures.
   claim is_permutation(result.map(rated => rated.design), designs.enumerate(room.sensors.size))
@@ -59,11 +59,11 @@ pub spec fn beats(a: Rated, b: Rated) -> Bool {
   (miss(a) < miss(b) and trip(a) <= trip(b)) or (trip(a) < trip(b) and miss(a) <= miss(b))
 }
 
-pub spec fn is_by_odds(ranked: [Rated]) -> Bool {
+pub spec fn is_safest_first(ranked: [Rated]) -> Bool {
   every j in 0..ranked.size {
     every i in 0..j {
-      miss(ranked[i]) < miss(ranked[j])
-        or (miss(ranked[i]) == miss(ranked[j]) and trip(ranked[i]) <= trip(ranked[j]))
+      (miss(ranked[i]), trip(ranked[i]), ranked[i].cost, ranked[i].sensor_count)
+        <= (miss(ranked[j]), trip(ranked[j]), ranked[j].cost, ranked[j].sensor_count)
     }
   }
 }
@@ -75,7 +75,7 @@ pub fn have_same_odds(a: Rated, b: Rated) -> Bool {
 // Says for each design whether another beats it. Only an earlier one can, as the later ones miss at
 // least as often, and if any does then so does the first of those that trip least.
 pub fn find_beaten(ranked: [Rated]) -> List<Bool> {
-  proved require is_by_odds(ranked)
+  proved require is_safest_first(ranked)
   claim result.size == ranked.size
   claim every at in 0..ranked.size {
     result[at] == any other in ranked { beats(other, ranked[at]) }
