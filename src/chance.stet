@@ -1,6 +1,8 @@
 // Exact probabilities. The officer writes decimals, and those are only ever added and multiplied,
 // so every answer is a decimal too. Nothing is rounded until it's printed.
 
+part proofs/chance
+
 import big { Nat, power }
 
 // The probability units / 10^places.
@@ -9,6 +11,31 @@ pub data Chance { units: Nat, places: Size }
 // Says whether this chance is just units / 10^places.
 pub spec fn Chance.equals(self, units: Int, places: Int) -> Bool {
   units * power(10, @places) == @units.value() * power(10, places)
+}
+
+// The number units / 10^places.
+pub spec data Written { units: Int, places: Int }
+
+// Positive if this number is above the chance, 0 if they're equal, and negative if it's below.
+pub spec fn Written.versus(self, chance: Chance) -> Int {
+  @units * power(10, chance.places - @places)
+    - chance.units.value() * power(10, @places - chance.places)
+}
+
+// What a person takes a text such as "0.25", "2.5e-1" or "25%" to mean.
+pub spec fn meaning(text: [u8]) -> Written {
+  if text.strip_suffix("%") is some(number) { return shifted(number, 2) }
+
+  letter = text.find('e') else text.find('E')
+  at = letter else return shifted(text, 0)
+  shifted(text[..at], -(parsed_int(text[at + 1..]) else 0))
+}
+
+// The same for digits with a point, once it's moved `shift` places to the left.
+pub spec fn shifted(number: [u8], shift: Int) -> Written {
+  (whole, after_point) = number.cut('.')
+  fraction = after_point else []
+  Written { units: value_of_digits(whole + fraction, 10), places: fraction.size + shift }
 }
 
 pub fn ten_to_the(exponent: Size) -> Nat {
@@ -31,6 +58,9 @@ fn split_scale(text: Str) -> (Str, Size)? {
 // Reads a chance from 0 to 1, written as in "0.00025", "2.5e-4" or "0.025%".
 pub fn Chance.parse(text: Str) -> Chance? {
   claim if result is some(chance) { chance.units.value() <= power(10, chance.places) }
+  claim if result is some(chance) {
+    chance.units.value() == meaning(text).units and chance.places == meaning(text).places
+  }
 
   (number, shift) = try split_scale(text)
   (whole, after_point) = number.cut('.')
@@ -52,9 +82,14 @@ pub fn Chance.units_at(self, places: Size) -> Nat {
 
 // Returns every digit, as in "0.00025".
 pub fn Chance.exact_text(self) -> Text {
+  claim meaning(result).versus(self) == 0
+
   digits = @units.decimal().pad_start(@places + 1, '0')
   point = digits.size - @places
-  with_point(digits[..point], without_trailing_zeros(digits[point..]))
+  fraction = without_trailing_zeros(digits[point..])
+  proof padding_keeps_value(@units.value(), @places + 1)
+  proof trailing_zeros_can_go(digits, point, fraction)
+  with_point(digits[..point], fraction)
 }
 
 // Returns `figures` significant figures, as in "2.50e-4". It rounds up, so that a design never
@@ -76,6 +111,8 @@ pub fn Chance.rounded_text(self, figures: Size) -> Text {
 }
 
 fn with_point(whole: Str, fraction: Str) -> Text {
+  claim result == pointed(whole, fraction)
+
   if fraction.is_empty() { whole } else { "{whole}.{fraction}" }
 }
 
