@@ -97,6 +97,12 @@ pub fn Chance.exact_text(self) -> Text {
 pub fn Chance.rounded_text(self, figures: Size) -> Text {
   require figures >= 1
 
+  // What's printed is never below the chance, and one less in its last figure would be.
+  spec written = meaning(result)
+  claim written.versus(self) >= 0
+  claim Written { ..written, units: written.units - 1 }.versus(self) < 0
+  claim @units.is_zero() or decimal(written.units).size == figures
+
   if @units.is_zero() { return "0" }
 
   digits = @units.decimal().pad_end(figures, '0')
@@ -107,6 +113,11 @@ pub fn Chance.rounded_text(self, figures: Size) -> Text {
   carry = rounded.size - figures  // This is 1 if 9.99 went up to 10.0.
   exponent = @units.decimal().size - 1 - @places + carry
   mantissa = with_point(rounded[..1], rounded[1..figures])
+  proof {
+    rounding_is_tight(self, figures, digits, kept.value())
+    exponent_is_found(rounded[..figures], exponent)
+  }
+
   if exponent == 0 { mantissa } else { "{mantissa}e{exponent}" }
 }
 

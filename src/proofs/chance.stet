@@ -65,3 +65,120 @@ proof fn trailing_zeros_can_go(digits: [u8], point: Int, fraction: [u8]) {
   digits_join(digits[..point] + fraction, zeros)
   point_is_found(digits[..point], fraction, 0)
 }
+
+// What `figures` mean with a point after the first, and then an exponent unless it's 0.
+proof fn exponent_is_found(figures: [u8], exponent: Int) {
+  require are_digits(figures), figures.size > 0
+
+  spec mantissa = pointed(figures[..1], figures[1..])
+  spec text = if exponent == 0 { mantissa } else { mantissa + ['e'] + signed_decimal(exponent) }
+  claim meaning(text).units == value_of_digits(figures, 10)
+  claim meaning(text).places == figures.size - 1 - exponent
+
+  prove figures[..1] + figures[1..] == figures
+  point_is_found(figures[..1], figures[1..], -exponent)
+  int_reads_back(exponent, 0)
+  prove not mantissa.has('e')
+  cut_join(mantissa, 'e', signed_decimal(exponent))
+  prove not text.ends_with("%")
+}
+
+proof fn digits_are_bounded(digits: [u8]) {
+  require are_digits(digits)
+  claim value_of_digits(digits, 10) < power(10, digits.size)
+  claim if digits.size > 0 and digits[0] != '0' {
+    value_of_digits(digits, 10) >= power(10, digits.size - 1)
+  }
+
+  if digits.size > 0 { digits_are_bounded(digits[..digits.size - 1]) }
+}
+
+proof fn size_of_decimal(number: Int, size: Int) {
+  require size >= 1, power(10, size - 1) <= number < power(10, size)
+  claim decimal(number).size == size
+
+  if size > 1 { size_of_decimal(number / 10, size - 1) }
+}
+
+// `kept` is the first `figures` of `digits`, plus 1 if any of the others isn't 0.
+spec fn is_rounded_up(kept: Int, digits: [u8], figures: Int) -> Bool {
+  0 <= figures <= digits.size
+    and kept
+      == value_of_digits(digits[..figures], 10)
+        + Int(any digit in digits[figures..] { digit != '0' })
+}
+
+proof fn kept_is_ceiling(digits: [u8], figures: Int, kept: Int) {
+  require are_digits(digits), figures >= 1, is_rounded_up(kept, digits, figures), digits[0] != '0'
+
+  spec step = power(10, digits.size - figures)
+  claim (kept - 1) * step < value_of_digits(digits, 10) <= kept * step
+  claim power(10, figures - 1) <= kept <= power(10, figures)
+
+  prove digits == digits[..figures] + digits[figures..]
+  digits_join(digits[..figures], digits[figures..])
+  digits_are_bounded(digits[..figures])
+  digits_are_bounded(digits[figures..])
+  only_zeros_are_zero(digits[figures..])
+}
+
+// If 9.99 goes up to 10.00, the last 0 isn't printed.
+proof fn carry_drops_a_zero(kept: Int, figures: Int) {
+  require figures >= 1, power(10, figures - 1) <= kept <= power(10, figures)
+
+  spec rounded = decimal(kept)
+  claim rounded.size == figures + Int(kept == power(10, figures))
+  claim value_of_digits(rounded[..figures], 10) * (if rounded.size > figures { 10 } else { 1 })
+    == kept
+  claim decimal(value_of_digits(rounded[..figures], 10)).size == figures
+
+  decimal_back(kept)
+  if kept == power(10, figures) {
+    size_of_decimal(kept / 10, figures)
+    decimal_back(kept / 10)
+    prove rounded[..figures] == decimal(kept / 10)
+  } else {
+    size_of_decimal(kept, figures)
+    prove rounded[..figures] == rounded
+  }
+}
+
+proof fn digits_are_chars(digits: [u8]) {
+  require are_digits(digits)
+  claim digits.char_count() == digits.size
+
+  if digits.size > 0 { digits_are_chars(digits[..digits.size - 1]) }
+}
+
+proof fn rounding_is_tight(chance: Chance, figures: Int, digits: [u8], kept: Int) {
+  require chance.units.value() > 0, figures >= 1
+  require digits == decimal(chance.units.value()).pad_end(figures, '0')
+  require is_rounded_up(kept, digits, figures)
+
+  spec rounded = decimal(kept)
+  spec units = value_of_digits(rounded[..figures], 10)
+  spec places = chance.places + 2 * figures - decimal(chance.units.value()).size - rounded.size
+  claim rounded.size >= figures and decimal(units).size == figures
+  claim Written { units, places }.versus(chance) >= 0
+  claim Written { units: units - 1, places }.versus(chance) < 0
+
+  plain = decimal(chance.units.value())
+  padding = repeated_byte('0', figures - plain.size)
+  digits_are_chars(plain)
+  prove digits == plain + padding
+  decimal_back(chance.units.value())
+  digits_join(plain, padding)
+  only_zeros_are_zero(padding)
+  kept_is_ceiling(digits, figures, kept)
+  carry_drops_a_zero(kept, figures)
+  if plain.size <= figures {
+    digits_are_bounded(digits)
+    prove kept == chance.units.value() * power(10, figures - plain.size)
+    prove rounded.size == figures
+  } else {
+    prove value_of_digits(digits, 10) == chance.units.value()
+    prove power(10, places - chance.places) == 1
+    prove power(10, chance.places - places)
+      == power(10, digits.size - figures) * (if rounded.size > figures { 10 } else { 1 })
+  }
+}
