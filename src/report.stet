@@ -2,7 +2,7 @@
 
 import big { Nat }
 import unicode
-import ./advice { Advice }
+import ./advice { Advice, is_within }
 import ./chance { Chance }
 import ./comparison { Comparison }
 
@@ -19,16 +19,41 @@ table Section   | title: Str                                        | is_beaten:
   beaten_above  | "Beaten designs above the limit, not recommended" | true            | false
 }
 
+// A line shows the design at this position in the ranking.
+data Line { at: Size, note: Text = "" }
+data Table { title: Text, lines: List<Line> }
+
+// Says whether a title tells the truth about the design at this position. It goes by the words that
+// the engineer reads, and not by the columns of Section.
+spec fn belongs_under(title: Str, comparison: Comparison, at: Int) -> Bool {
+  if not 0 <= at < comparison.ranked.size { return false }
+
+  within = is_within(comparison.ranked[at], comparison.limit)
+  beaten = comparison.is_beaten[at]
+  match title {
+    "Recommended" =>
+      within and comparison.advice is some(picks) and (at == picks.quietest or at == picks.cheapest)
+    "Best tradeoffs within the limit" => within and not beaten
+    "Best tradeoffs above the limit, not recommended" => not within and not beaten
+    "Beaten designs within the limit" => within and beaten
+    "Beaten designs above the limit, not recommended" => not within and beaten
+    else => false
+  }
+}
+
+spec fn is_truthful(table: Table, comparison: Comparison) -> Bool {
+  every line in table.lines { belongs_under(table.title, comparison, line.at) }
+}
+
 pub fn write(comparison: Comparison, detail: Detail) -> Text {
   names = comparison.room.sensors.map(sensor => sensor.name)
   report = Report { comparison, names, detail }
-  var text = "{report.summary()}\n{report.recommendation()}"
-  for section in Section.all {
-    if section.is_beaten and not detail.lists_beaten { continue }
-
-    rows = report.rows_for(section)
-    if not rows.is_empty() { text.add("\n{titled_table(section.title, rows)}") }
+  var text = report.summary()
+  if comparison.advice is none {
+    text.add("\nNothing is recommended: every design is above the limit.\n")
   }
+
+  for table in report.tables() { text.add("\n{report.table_text(table)}") }
 
   text
 }
@@ -46,68 +71,96 @@ fn Report.summary(self) -> Text {
     """
 }
 
-fn Report.recommendation(self) -> Text {
-  if @comparison.advice is some(advice) { return @recommended(advice) }
+fn Report.tables(self) -> List<Table> {
+  claim every table in result { is_truthful(table, @comparison) }
 
-  "Nothing is recommended: every design is above the limit.\n"
+  var tables = List<Table>()
+  if @comparison.advice is some(advice) {
+    tables.push(Table { title: "Recommended", lines: @recommended(advice) })
+  }
+
+  for section in Section.all {
+    if section.is_beaten and not @detail.lists_beaten { continue }
+
+    lines = @lines_for(section)
+    if not lines.is_empty() { tables.push(Table { title: section.title, lines }) }
+  }
+
+  tables
 }
 
-fn Report.recommended(self, advice: Advice) -> Text {
+fn Report.recommended(self, advice: Advice) -> List<Line> {
+  proved require @comparison.advice == advice
+  claim any line in result { line.at == advice.quietest }
+  claim any line in result { line.at == advice.cheapest }
+  claim every line in result {
+    (line.at == advice.quietest or line.at == advice.cheapest)
+      and line.note.contains("fewest needless trips") == (line.at == advice.quietest)
+      and line.note.contains("lowest cost") == (line.at == advice.cheapest)
+      and line.note.contains("a dearer design beats it") == @comparison.is_beaten[line.at]
+  }
+
   if advice.quietest == advice.cheapest {
-    return titled_table("Recommended", [
-      @row(advice.quietest, "fewest needless trips and lowest cost"),
-    ])
+    return [Line { at: advice.quietest, note: "fewest needless trips and lowest cost" }]
   }
 
-  caveat = if @comparison.is_beaten[advice.cheapest] {
-    ", but a dearer design beats it"
+  note = if @comparison.is_beaten[advice.cheapest] {
+    "lowest cost, but a dearer design beats it"
   } else {
-    ""
+    "lowest cost"
   }
 
-  titled_table("Recommended", [
-    @row(advice.quietest, "fewest needless trips"),
-    @row(advice.cheapest, "lowest cost{caveat}"),
-  ])
+  [Line { at: advice.quietest, note: "fewest needless trips" }, Line { at: advice.cheapest, note }]
 }
 
-fn Report.rows_for(self, section: Section) -> List<List<Text>> {
-  ranked = @comparison.ranked
-  var listed = List<Size>()
-  for at, rated in ranked {
+// Returns the positions of a section's designs, safest first.
+fn Report.members(self, section: Section) -> List<Size> {
+  claim every at in result { belongs_under(section.title, @comparison, at) }
+
+  var members = List<Size>()
+  for at, rated in @comparison.ranked {
     if @comparison.is_beaten[at] != section.is_beaten { continue }
-    if @comparison.limit.allows(rated) == section.is_within_limit { listed.push(at) }
+    if @comparison.limit.allows(rated) == section.is_within_limit { members.push(at) }
   }
 
-  if @detail.lists_ties { return listed.map(at => @row(at, "")) }
+  members
+}
+
+fn Report.lines_for(self, section: Section) -> List<Line> {
+  claim every line in result { belongs_under(section.title, @comparison, line.at) }
+
+  members = @members(section)
+  if @detail.lists_ties { return members.map(at => Line { at }) }
 
   // Designs with the same odds are next to each other. The first is the cheapest, and stands for
   // all.
-  var rows = List<List<Text>>()
-  for tied in listed.chunks_by(at => ranked[at].odds) {
-    others = tied.size - 1
-    note: Text = if others == 0 { "" } else { "and {others.with_commas()} with the same odds" }
-    rows.push(@row(tied[0], note))
-  }
-
-  rows
+  members.chunks_by(at => @comparison.ranked[at].odds).map(line_for_ties)
 }
 
-fn titled_table(title: Str, rows: [List<Text>]) -> Text {
+fn line_for_ties(tied: [Size]) -> Line {
+  others = tied.size - 1
+  note: Text = if others == 0 { "" } else { "and {others.with_commas()} with the same odds" }
+  Line { at: tied[0], note }
+}
+
+fn Report.table_text(self, table: Table) -> Text {
+  proved require is_truthful(table, @comparison)
+
   headings: List<Text> = ["", "miss", "needless trip", "cost", "design"]
-  "{title}:\n{unicode.format_table([headings] + rows, [:left, :left, :left, :right])}"
+  rows = table.lines.map(line => @row(line))
+  "{table.title}:\n{unicode.format_table([headings] + rows, [:left, :left, :left, :right])}"
 }
 
 // The empty first cell indents the row.
-fn Report.row(self, at: Size, note: Str) -> List<Text> {
-  rated = @comparison.ranked[at]
+fn Report.row(self, line: Line) -> List<Text> {
+  rated = @comparison.ranked[line.at]
   formula = rated.design.describe(@names)
   [
     "",
     @odds_text(rated.odds.miss),
     @odds_text(rated.odds.trip),
     rated.cost.text().with_commas(),
-    if note.is_empty() { formula } else { "{formula}  [{note}]" },
+    if line.note.is_empty() { formula } else { "{formula}  [{line.note}]" },
   ]
 }
 
