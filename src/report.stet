@@ -1,10 +1,13 @@
 // Lays out a comparison for an engineer to review.
 
+part proofs/report
+
 import big { Nat }
 import unicode
 import ./advice { Advice, is_within }
 import ./chance { Chance }
 import ./comparison { Comparison }
+import ./tradeoffs { Rated, is_safest_first, miss, trip }
 
 const figures = 6
 
@@ -45,6 +48,22 @@ spec fn is_truthful(table: Table, comparison: Comparison) -> Bool {
   every line in table.lines { belongs_under(table.title, comparison, line.at) }
 }
 
+// Says whether the design has a line. Unless ties are listed, one with the same odds that costs no
+// more may stand for it.
+spec fn Report.shows(self, lines: [Line], at: Int) -> Bool {
+  any line in lines {
+    line.at == at or (not @detail.lists_ties and stands_for(@comparison.ranked, line.at, at))
+  }
+}
+
+spec fn stands_for(ranked: [Rated], shown: Int, hidden: Int) -> Bool {
+  ranked.get(shown) is some(a)
+    and ranked.get(hidden) is some(b)
+    and miss(a) == miss(b)
+    and trip(a) == trip(b)
+    and a.cost <= b.cost
+}
+
 pub fn write(comparison: Comparison, detail: Detail) -> Text {
   names = comparison.room.sensors.map(sensor => sensor.name)
   report = Report { comparison, names, detail }
@@ -73,6 +92,19 @@ fn Report.summary(self) -> Text {
 
 fn Report.tables(self) -> List<Table> {
   claim every table in result { is_truthful(table, @comparison) }
+  claim if @comparison.advice is some(picks) {
+    result.first() is some(table)
+      and table.title == "Recommended"
+      and table.lines == @recommended(picks)
+  }
+
+  // No unbeaten design is left out of the tradeoffs, and nor is a beaten one if those are asked
+  // for.
+  claim every at in 0..@comparison.ranked.size {
+    if @detail.lists_beaten or not @comparison.is_beaten[at] {
+      any table in result { table.title != "Recommended" and @shows(table.lines, at) }
+    }
+  }
 
   var tables = List<Table>()
   if @comparison.advice is some(advice) {
@@ -116,9 +148,16 @@ fn Report.recommended(self, advice: Advice) -> List<Line> {
 // Returns the positions of a section's designs, safest first.
 fn Report.members(self, section: Section) -> List<Size> {
   claim every at in result { belongs_under(section.title, @comparison, at) }
+  claim every at in 0..@comparison.ranked.size {
+    if belongs_under(section.title, @comparison, at) { result.has(at) }
+  }
+
+  claim result.is_sorted()
 
   var members = List<Size>()
   for at, rated in @comparison.ranked {
+    invariant members.is_sorted() and every earlier in members { earlier < at }
+
     if @comparison.is_beaten[at] != section.is_beaten { continue }
     if @comparison.limit.allows(rated) == section.is_within_limit { members.push(at) }
   }
@@ -128,12 +167,16 @@ fn Report.members(self, section: Section) -> List<Size> {
 
 fn Report.lines_for(self, section: Section) -> List<Line> {
   claim every line in result { belongs_under(section.title, @comparison, line.at) }
+  claim every at in 0..@comparison.ranked.size {
+    if belongs_under(section.title, @comparison, at) { @shows(result, at) }
+  }
 
   members = @members(section)
   if @detail.lists_ties { return members.map(at => Line { at }) }
 
   // Designs with the same odds are next to each other. The first is the cheapest, and stands for
   // all.
+  proof first_of_run_stands_for_it(members, @comparison.ranked)
   members.chunks_by(at => @comparison.ranked[at].odds).map(line_for_ties)
 }
 
