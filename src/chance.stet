@@ -101,7 +101,11 @@ pub fn Chance.rounded_text(self, figures: Size) -> Text {
   spec written = meaning(result)
   claim written.versus(self) >= 0
   claim Written { ..written, units: written.units - 1 }.versus(self) < 0
-  claim @units.is_zero() or decimal(written.units).size == figures
+  claim if @units.is_zero() {
+    written.units == 0
+  } else {
+    power(10, figures - 1) <= written.units < power(10, figures)
+  }
 
   if @units.is_zero() { return "0" }
 

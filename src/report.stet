@@ -5,7 +5,7 @@ part proofs/report
 import big { Nat }
 import unicode
 import ./advice { Advice, is_within }
-import ./chance { Chance }
+import ./chance { Chance, Written, meaning }
 import ./comparison { Comparison }
 import ./tradeoffs { Rated, is_safest_first, miss, trip }
 
@@ -194,8 +194,23 @@ fn Report.table_text(self, table: Table) -> Text {
   "{table.title}:\n{unicode.format_table([headings] + rows, [:left, :left, :left, :right])}"
 }
 
+// Says whether a text reads as these odds: exactly, or else rounded up in its sixth figure.
+spec fn Report.reads_as(self, text: [u8], units: Nat) -> Bool {
+  odds = Chance { units, places: @comparison.limit.places }
+  written = meaning(text)
+  if @detail.is_exact or units.value() == 0 { return written.versus(odds) == 0 }
+
+  100_000 <= written.units <= 999_999
+    and written.versus(odds) >= 0
+    and Written { ..written, units: written.units - 1 }.versus(odds) < 0
+}
+
 // The empty first cell indents the row.
 fn Report.row(self, line: Line) -> List<Text> {
+  claim result.size == 5
+    and @reads_as(result[1], @comparison.ranked[line.at].odds.miss)
+    and @reads_as(result[2], @comparison.ranked[line.at].odds.trip)
+
   rated = @comparison.ranked[line.at]
   formula = rated.design.describe(@names)
   [
@@ -208,6 +223,8 @@ fn Report.row(self, line: Line) -> List<Text> {
 }
 
 fn Report.odds_text(self, units: Nat) -> Text {
+  claim @reads_as(result, units)
+
   odds = Chance { units, places: @comparison.limit.places }
   if @detail.is_exact { odds.exact_text() } else { odds.rounded_text(figures) }
 }

@@ -130,7 +130,7 @@ proof fn carry_drops_a_zero(kept: Int, figures: Int) {
   claim rounded.size == figures + Int(kept == power(10, figures))
   claim value_of_digits(rounded[..figures], 10) * (if rounded.size > figures { 10 } else { 1 })
     == kept
-  claim decimal(value_of_digits(rounded[..figures], 10)).size == figures
+  claim power(10, figures - 1) <= value_of_digits(rounded[..figures], 10) < power(10, figures)
 
   decimal_back(kept)
   if kept == power(10, figures) {
@@ -158,7 +158,7 @@ proof fn rounding_is_tight(chance: Chance, figures: Int, digits: [u8], kept: Int
   spec rounded = decimal(kept)
   spec units = value_of_digits(rounded[..figures], 10)
   spec places = chance.places + 2 * figures - decimal(chance.units.value()).size - rounded.size
-  claim rounded.size >= figures and decimal(units).size == figures
+  claim rounded.size >= figures and power(10, figures - 1) <= units < power(10, figures)
   claim Written { units, places }.versus(chance) >= 0
   claim Written { units: units - 1, places }.versus(chance) < 0
 
