@@ -28,6 +28,20 @@ fn read_room(file: cli.FileOrDash) -> room.Room {
 }
 
 fn main() -> u8 {
+  // A script can trust codes 0 and 1: the whole report on the room that was read has been printed,
+  // and the code is 0 just if it recommends something. This doesn't cover --help, which exits with
+  // 0 from inside cli.read.
+  claim if result <= 1 {
+    any report.write(compared, _) returned text {
+      io.printed() == text.bytes
+        and (result == 0) == (compared.advice is not none)
+        and any read_room(_) returned was_read { compared.room == was_read }
+    }
+  }
+
+  // A list that was read is never called bad input.
+  claim if read_room returned _ { result != 2 }
+
   options = cli.read<Options>("switches") catch e { return cli.report(e) }
   listed = read_room(options.file) catch e {
     message: LogLine = match e {
