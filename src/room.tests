@@ -1,3 +1,5 @@
+import big { Nat }
+
 const example = """
   # The east door
   limit 1e-4
@@ -109,4 +111,101 @@ test "a damaged list doesn't cause a panic" (position: u16, new_byte: u8?) {
   at = Int(position) % bytes.size
   if new_byte is some(byte) { bytes[at] = byte } else { bytes.truncate(at) }
   _ = parse(bytes.utf8_lossy()) catch _ { return }
+}
+
+type PerMille = Int where 0 <= it <= 1000
+type SomeSensors = Int where 1 <= it < 64
+type Spelling = plain | exponent | percent
+type Rates { stuck: PerMille, trip: PerMille, spelling: Spelling } where stuck + trip <= 1000
+type Listed { cents: u32, rates: Rates }
+type Shared { sensors: SomeSensors, rates: Rates }
+
+// A room to write out. The limit can go on any line.
+type Plan { sensors: List<Listed>, shared: List<Shared>, limit: PerMille, limit_line: u8 }
+  where 1 <= sensors.size <= 6 and shared.size <= 4
+
+fn spell(per_mille: PerMille, spelling: Spelling) -> Text {
+  match spelling {
+    :plain => "{per_mille / 1000}.{(per_mille % 1000).zero_pad(3)}"
+    :exponent => "{per_mille}e-3"
+    :percent => "{per_mille / 10}.{per_mille % 10}%"
+  }
+}
+
+fn Rates.fields(self) -> List<Text> {
+  ["trip={spell(@trip, @spelling)}", "stuck={spell(@stuck, @spelling)}"]
+}
+
+// Returns the drawn set's sensors that this room has, or the first sensor if it has none of them.
+fn Plan.affected(self, shared: Shared) -> SensorSet {
+  max(shared.sensors % (1 << @sensors.size), 1)
+}
+
+// Returns the words of each line.
+fn Plan.lines(self) -> List<List<Text>> {
+  var lines = List<List<Text>>()
+  for at, sensor in @sensors {
+    start: List<Text> = ["sensor", "s{at}", "cost={Cost.units(sensor.cents)}"]
+    lines.push(start + sensor.rates.fields())
+  }
+
+  for at, shared in @shared {
+    var names = List<Text>()
+    for sensor in reverse 0..6 {
+      if (@affected(shared) >> sensor) % 2 == 1 { names.push("S{sensor}") }
+    }
+
+    start: List<Text> = ["shared", "f{at}", "sensors={names.join(",")}"]
+    lines.push(start + shared.rates.fields())
+  }
+
+  lines.insert(Int(@limit_line) % (lines.size + 1), ["limit", spell(@limit, :plain)])
+  lines
+}
+
+fn written(lines: [List<Text>]) -> Text {
+  lines.map(words => "{words.join(" ")} # limit 1\n").join("")
+}
+
+fn Rates.fault_on(self, sensors: SensorSet) -> Fault {
+  stuck = Chance { units: Nat.from_u64(u64(@stuck)), places: 3 }
+  trip = Chance { units: Nat.from_u64(u64(@trip)), places: 3 }
+  Fault.of(sensors, stuck, trip) else panic("those add up to at most 1")
+}
+
+test "any room reads back, with each fault on its own sensors" (plan: Plan) {
+  room = parse(written(plan.lines()))
+  expect room.limit == Chance { units: Nat.from_u64(u64(plan.limit)), places: 3 }
+  expect room.sensors.size == plan.sensors.size
+
+  var faults = List<Fault>()
+  for at, sensor in plan.sensors {
+    expect room.sensors[at] == Sensor { name: "s{at}", cost: Cost.units(sensor.cents) }
+    faults.push(sensor.rates.fault_on(1 << at))
+  }
+
+  for shared in plan.shared { faults.push(shared.rates.fault_on(plan.affected(shared))) }
+
+  expect room.faults == faults
+}
+
+type Slip = left_out | repeated | stray_sign
+
+test "a slip in any word of any room is refused, at its line" (plan: Plan, line: u8, slip: Slip) {
+  at = Int(line) % plan.lines().size
+  for position, word in plan.lines()[at] {
+    var lines = plan.lines()
+    match slip {
+      :left_out => _ = lines[at].remove(position)
+      :repeated => lines[at].insert(position, word)
+      :stray_sign => lines[at][position].add("?")
+    }
+
+    _ = parse(written(lines)) catch mistake {
+      expect mistake.line == at + 1
+      continue
+    }
+
+    panic("this was accepted: {lines[at].join(" ")}")
+  }
 }
