@@ -68,6 +68,12 @@ test "a design names each of its sensors once, and no others" {
   }
 }
 
+// The last two tests only look at enumerate(6), and this carries them over to smaller rooms.
+test "fewer sensors give just those of the designs for six that use no others" {
+  count = each(0..6)
+  expect enumerate(count) == enumerate(6).filter(design => design.sensors < (1 << count))
+}
+
 test "no two designs are logically identical" {
   designs = enumerate(each(1..=6))
   behaviors = designs.map(design => List.filled_by(64, open => design.shuts_off(open)))

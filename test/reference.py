@@ -84,7 +84,7 @@ def unbeaten_odds(designs):
 
 
 def run(text, *flags):
-    """Returns the exit code, the first line, and each section's (design, figures, note) rows."""
+    """Returns the exit code, the opening lines, and each section's (design, figures, note) rows."""
     done = subprocess.run(
         [os.environ["PROGRAM"], "-", *flags], input=text, capture_output=True, text=True
     )
@@ -98,7 +98,7 @@ def run(text, *flags):
             miss, trip, cost, formula, *note = re.split(" {2,}", line.strip())
             figures = (Fraction(miss), Fraction(trip), Fraction(cost.replace(",", "")))
             sections[title].append((behavior_of(formula), figures, "".join(note)))
-    return done.returncode, summary.split("\n")[0], sections
+    return done.returncode, summary.split("\n"), sections
 
 
 def check(rng, count, shared_count, chances):
@@ -129,9 +129,22 @@ def check(rng, count, shared_count, chances):
         expected.setdefault(f"{kind} {side}", []).append((design, figures, ""))
 
     code, summary, sections = run(text, "--all", "--exact")
-    assert summary.startswith(f"{len(designs):,} distinct design"), text
+    unbeaten_count = sum(figures[:2] in best for figures in designs.values())
+    plural = "s" if count > 1 else ""
+    assert summary[0] == (
+        f"{len(designs):,} distinct design{plural} from {count} sensor{plural}, "
+        f"{unbeaten_count:,} unbeaten on both odds."
+    ), text
+    assert Fraction(summary[1].split()[-1].rstrip(".")) == limit, text
+
+    # --ties prints the same as --all, but for the beaten designs.
+    kept = {title: rows for title, rows in sections.items() if not title.startswith("Beaten")}
+    assert run(text, "--ties", "--exact") == (code, summary, kept), text
+
     for title, rows in expected.items():
-        assert sorted(sections.pop(title)) == sorted(rows), text
+        printed = sections.pop(title)
+        assert sorted(printed) == sorted(rows), text
+        assert [row[1] for row in printed] == sorted(row[1] for row in rows), text
 
     allowed = [figures for figures in designs.values() if figures[0] <= limit]
     if allowed:
@@ -139,6 +152,7 @@ def check(rng, count, shared_count, chances):
         assert all(designs[design] == figures for design, figures, _ in picks), text
         assert picks[0][1] == min(allowed, key=lambda f: (f[1], f[0], f[2])), text
         assert picks[-1][1] == min(allowed, key=lambda f: (f[2], f[0], f[1])), text
+        assert "fewest needless trips" in picks[0][2] and "lowest cost" in picks[-1][2], text
         assert ("beats it" in picks[-1][2]) == (picks[-1][1][:2] not in best), text
     else:
         del sections["Nothing is recommended: every design is above the limit."]
