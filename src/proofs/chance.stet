@@ -9,10 +9,7 @@ proof fn digits_join(high: [u8], low: [u8]) {
   claim value_of_digits(high + low, 10)
     == value_of_digits(high, 10) * power(10, low.size) + value_of_digits(low, 10)
 
-  if low.size > 0 {
-    prove (high + low)[..high.size + low.size - 1] == high + low[..low.size - 1]
-    digits_join(high, low[..low.size - 1])
-  }
+  if low.size > 0 { digits_join(high, low[..low.size - 1]) }
 }
 
 proof fn only_zeros_are_zero(digits: [u8]) {
@@ -29,9 +26,6 @@ proof fn point_is_found(whole: [u8], fraction: [u8], shift: Int) {
   claim shifted(number, shift).units == value_of_digits(whole + fraction, 10)
   claim shifted(number, shift).places == fraction.size + shift
   claim meaning(number) == shifted(number, 0)
-
-  cut_join(whole, '.', fraction)
-  prove every byte in number { byte == '.' or '0' <= byte <= '9' }
 }
 
 spec fn pointed(whole: [u8], fraction: [u8]) -> [u8] {
@@ -45,7 +39,6 @@ proof fn padding_keeps_value(number: Int, width: Int) {
   claim are_digits(padded) and value_of_digits(padded, 10) == number
 
   padding = repeated_byte('0', width - decimal(number).char_count())
-  decimal_back(number)
   digits_join(padding, decimal(number))
   only_zeros_are_zero(padding)
 }
@@ -61,7 +54,6 @@ proof fn trailing_zeros_can_go(digits: [u8], point: Int, fraction: [u8]) {
 
   zeros = digits[point + fraction.size..]
   only_zeros_are_zero(zeros)
-  prove digits == digits[..point] + fraction + zeros
   digits_join(digits[..point] + fraction, zeros)
   point_is_found(digits[..point], fraction, 0)
 }
@@ -75,12 +67,8 @@ proof fn exponent_is_found(figures: [u8], exponent: Int) {
   claim meaning(text).units == value_of_digits(figures, 10)
   claim meaning(text).places == figures.size - 1 - exponent
 
-  prove figures[..1] + figures[1..] == figures
   point_is_found(figures[..1], figures[1..], -exponent)
-  int_reads_back(exponent, 0)
   prove not mantissa.has('e')
-  cut_join(mantissa, 'e', signed_decimal(exponent))
-  prove not text.ends_with("%")
 }
 
 proof fn digits_are_bounded(digits: [u8]) {
@@ -115,7 +103,6 @@ proof fn kept_is_ceiling(digits: [u8], figures: Int, kept: Int) {
   claim (kept - 1) * step < value_of_digits(digits, 10) <= kept * step
   claim power(10, figures - 1) <= kept <= power(10, figures)
 
-  prove digits == digits[..figures] + digits[figures..]
   digits_join(digits[..figures], digits[figures..])
   digits_are_bounded(digits[..figures])
   digits_are_bounded(digits[figures..])
@@ -135,11 +122,8 @@ proof fn carry_drops_a_zero(kept: Int, figures: Int) {
   decimal_back(kept)
   if kept == power(10, figures) {
     size_of_decimal(kept / 10, figures)
-    decimal_back(kept / 10)
-    prove rounded[..figures] == decimal(kept / 10)
   } else {
     size_of_decimal(kept, figures)
-    prove rounded[..figures] == rounded
   }
 }
 
@@ -150,6 +134,7 @@ proof fn digits_are_chars(digits: [u8]) {
   if digits.size > 0 { digits_are_chars(digits[..digits.size - 1]) }
 }
 
+// `units` and `places` are what the printed figures and exponent come to.
 proof fn rounding_is_tight(chance: Chance, figures: Int, digits: [u8], kept: Int) {
   require chance.units.value() > 0, figures >= 1
   require digits == decimal(chance.units.value()).pad_end(figures, '0')
@@ -165,20 +150,11 @@ proof fn rounding_is_tight(chance: Chance, figures: Int, digits: [u8], kept: Int
   plain = decimal(chance.units.value())
   padding = repeated_byte('0', figures - plain.size)
   digits_are_chars(plain)
+
+  // A chance with too few figures is only padded with zeros, so it isn't rounded at all.
   prove digits == plain + padding
-  decimal_back(chance.units.value())
   digits_join(plain, padding)
   only_zeros_are_zero(padding)
   kept_is_ceiling(digits, figures, kept)
   carry_drops_a_zero(kept, figures)
-  if plain.size <= figures {
-    digits_are_bounded(digits)
-    prove kept == chance.units.value() * power(10, figures - plain.size)
-    prove rounded.size == figures
-  } else {
-    prove value_of_digits(digits, 10) == chance.units.value()
-    prove power(10, places - chance.places) == 1
-    prove power(10, chance.places - places)
-      == power(10, digits.size - figures) * (if rounded.size > figures { 10 } else { 1 })
-  }
 }

@@ -54,7 +54,6 @@ proof fn fault_splits_shares(condition: Condition, weight: Int, fault: Fault) {
     pushed = condition.tripped
     stuck_hides_pushed(reading, later, if_stuck.stuck, if_stuck.tripped, pushed)
     stuck_hides_pushed(reading, later, condition.stuck, if_tripped.tripped, pushed | fault.sensors)
-    prove ([fault] + later)[1..] == later
   }
 }
 
@@ -144,7 +143,6 @@ proof fn chances_add_up_to_one(
     chances_add_up_to_one(is_open, faults[1..], stuck, pushed)
     chances_add_up_to_one(is_open, faults[1..], stuck | fault.sensors, pushed)
     chances_add_up_to_one(is_open, faults[1..], stuck, pushed | fault.sensors)
-    prove places_of(faults) == fault.places + places_of(faults[1..])
     big.exponents_add(10, fault.places, places_of(faults[1..]))
   } else {
     one_reading_is_certain(is_open, set_count, stuck, pushed)

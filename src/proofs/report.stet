@@ -14,7 +14,6 @@ proof fn first_of_run_stands_for_it(members: [Size], ranked: [Rated]) {
     rest = members[run.size..]
     prove run == members[..run.size]
     prove runs[1..] == rest.chunks_by(at => ranked[at].odds)
-    prove every i in 0..run.size { ranked[members[i]].odds == ranked[members[0]].odds }
     prove every i in 0..run.size { stands_for(ranked, run[0], members[i]) }
     first_of_run_stands_for_it(rest, ranked)
   }
