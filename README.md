@@ -88,17 +88,46 @@ NOTES.md lists the choices that were made where the spec is silent.
 
 ## How far it's checked
 
-**Proved,** for whatever designs and odds were worked out:
-- A design above the limit is never picked for recommendation, and something is picked whenever any
-  design is within it. No design within the limit trips less than the one pick, or costs less than
-  the other.
-- A design is marked as beaten just when another is better on one of the odds and no worse on the
-  other.
-- No sensor is ever counted as both stuck and falsely tripped.
+The proofs start from the room as it was read, and from the list of designs with what each one does.
+They end at the lines chosen for each table, and the odds written on them. They rely on the claims
+of Stet's own libraries, and don't say that a run finishes.
 
-**Tested on every design of up to six sensors:** none is missing, no two are logically identical,
-each names a sensor only once, and each does what its printed formula says.
+**Proved,** for every room:
+- **The odds.** Each design's two odds are exactly what comes of going through every combination of
+  faults, shared ones included. The chances of all that the sensors might say add up to 1, with the
+  door open and with it shut. No sensor is ever counted as both stuck and falsely tripped.
+- **The ranking.** Each design in the list is ranked once, with its own odds and cost. It's marked
+  as beaten just when another is better on one of the odds and no worse on the other.
+- **The limit.** A design whose exact odds of a miss are above your limit is never picked, and
+  something is picked whenever any design is within it.
+- **The picks.** No design within the limit trips less than the one pick, or costs less than the
+  other, and ties go as NOTES.md says. Nothing beats the first, and only a dearer design can beat
+  the second.
+- **The tables.** "Recommended" has just the two picks, which may be one design, and their labels
+  are true. Every design in another table is on the side of the limit that its title says, and is
+  beaten or unbeaten as it says. Every unbeaten design has a line among the tradeoffs, or else one
+  with the same odds that costs no more stands for it. With `--ties` each has its own, and with
+  `--all` so does each beaten design.
+- **The numbers.** The odds on a line are that design's own. They're exact with `--exact`, and are
+  otherwise rounded up to six figures, by less than one in the last. If a chance is accepted, it's
+  read as just the number that was written. A fault is refused for its two chances just when they
+  add up to more than 1.
+- **The exit code.** With 0 or 1, the report on the room that was read has been printed in full, and
+  the code is 0 just if something was picked. The exception is `--help`, which exits with 0 too.
 
-**Only tested, on examples and generated rooms:** reading the list, working out the odds and costs,
-rounding, and printing the report. test/reference.py checks the built program's reports against a
-separate model that lists every combination of faults.
+**Tested on every design of up to six sensors,** and not proved: none is missing from the list, no
+two are logically identical, each names a sensor only once, and each does what its printed formula
+says.
+
+**Only tested, on examples and generated rooms:**
+- Reading the list: that a good one is accepted and a mistake is refused, and that each chance and
+  cost goes to the right sensor and field.
+- Passing the options on to the report, laying the tables out, and joining them into one text.
+- The report's opening lines, the order of a table's lines, and a line's formula, printed cost and
+  count of designs with the same odds.
+
+test/reference.py checks the built program's reports against a separate model that lists every
+combination of faults, and test/size.sh runs it on six sensors with 63 shared faults.
+
+**Checked at run time:** an index or a sum that the compiler can't show to be in range. If one
+weren't, the program would stop with code 101 rather than print a wrong answer.
