@@ -89,6 +89,12 @@ test "a comment can't swallow what an editor shows as the next line" {
   expect problem_with("# Nothing follows.{line_break} \n") is none
 }
 
+test "a # inside a word doesn't cut it short" {
+  // On many keyboards, # is a 3 that was typed with the shift key down.
+  expect problem_with("sensor b cost=1 trip=0 stuck=0.0#") == :bad_chance("0.0#")
+  expect problem_with("shared s stuck=0.5 trip=0 sensors=a#2,b") == :unknown_sensor("a#2")
+}
+
 test "there is exactly one limit" {
   expect problem_with("limit 0.1") == :repeated_limit
   expect problem_with(each("limit", "limit 1 %")) == :bad_limit
