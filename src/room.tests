@@ -195,6 +195,15 @@ test "any room reads back, with each fault on its own sensors" (plan: Plan) {
   expect room.faults == faults
 }
 
+fn expect_refused(lines: [List<Text>], at: Int) {
+  _ = parse(written(lines)) catch mistake {
+    expect mistake.line == at + 1
+    return
+  }
+
+  panic("this was accepted: {lines[at].join(" ")}")
+}
+
 type Slip = left_out | repeated | stray_sign
 
 test "a slip in any word of any room is refused, at its line" (plan: Plan, line: u8, slip: Slip) {
@@ -207,11 +216,26 @@ test "a slip in any word of any room is refused, at its line" (plan: Plan, line:
       :stray_sign => lines[at][position].add("?")
     }
 
-    _ = parse(written(lines)) catch mistake {
-      expect mistake.line == at + 1
-      continue
-    }
+    expect_refused(lines, at)
+  }
+}
 
-    panic("this was accepted: {lines[at].join(" ")}")
+// All of ASCII's punctuation, but for the five signs that can be part of a name or a number.
+const stray_signs = "!\"#$&'()*,/:;<=>?@[\\]^`\{|}~"
+
+test "a stray sign inside or after any word of any room is refused, at its line" (
+  plan: Plan,
+  line: u8,
+  word: u8,
+) {
+  good = plan.lines()
+  at = Int(line) % good.size
+  position = Int(word) % good[at].size
+  for sign in stray_signs.chars {
+    for offset in 1..=good[at][position].size {
+      var lines = copy good
+      lines[at][position].insert(offset, "{sign}")
+      expect_refused(lines, at)
+    }
   }
 }
