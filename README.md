@@ -77,6 +77,7 @@ none is within the limit, 2 for a mistake in the list or the options, and 3 if o
 ## Writing the list
 
 - A chance is written as `0.002`, `2e-3` or `0.2%`. A cost has up to two decimals.
+- A comment begins with `#`, at the start of a line or after a space.
 - `stuck` is the chance that a sensor says "shut" whatever the door does, and `trip` the chance that
   it says "open". Every field is required, and a line's two chances add up to at most 1.
 - A `shared` fault sticks or trips all of its sensors together, on top of their own faults. It comes

@@ -97,9 +97,21 @@ pub fn parse(text: Str) -> Room {
 // An editor may start a new line where `lines` doesn't. If a comment ran on there, a fault that the
 // officer can see in the list would be left out of the odds.
 fn words_before_comment(line: Str) -> List<Str> {
-  (content, comment) = unicode.trim(line).cut('#')
-  if (comment else "").chars.any(is_line_break) { fail Problem.break_in_comment }
+  (content, comment) = cut_comment(unicode.trim(line))
+  if comment.chars.any(is_line_break) { fail Problem.break_in_comment }
   unicode.words(content)
+}
+
+// Only a # that begins a word begins a comment. One inside a word may be a slip, and what's before
+// it could pass for the whole word, as "0.0" would for "0.0#".
+fn cut_comment(line: Str) -> (Str, Str) {
+  var begins_word = true
+  for (at, char) in unicode.char_indices(line) {
+    if begins_word and char == '#' { return (line[..at], line[at..]) }
+    begins_word = char.is_space()
+  }
+
+  (line, "")
 }
 
 fn is_line_break(char: Char) -> Bool {

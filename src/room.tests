@@ -95,6 +95,11 @@ test "a # inside a word doesn't cut it short" {
   expect problem_with("shared s stuck=0.5 trip=0 sensors=a#2,b") == :unknown_sensor("a#2")
 }
 
+test "a comment can follow any kind of space, and can hold more # signs" {
+  space = each(" ", "\t", "\u{a0}")
+  expect problem_with("sensor é cost=1 stuck=0 trip=0{space}#part#2 # spare") is none
+}
+
 test "there is exactly one limit" {
   expect problem_with("limit 0.1") == :repeated_limit
   expect problem_with(each("limit", "limit 1 %")) == :bad_limit
