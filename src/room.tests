@@ -58,6 +58,10 @@ test "a name can be in any script" {
   expect problem_with("sensor {each("दरवाज़ा", "门-2", "top_left")} cost=1 stuck=0 trip=0") is none
 }
 
+test "a sensor can't be listed twice by way of a character that doesn't show" {
+  expect problem_with("sensor a\u{fe0f} cost=1 stuck=0 trip=0") is not none
+}
+
 test "a bad cost is refused" {
   cost = each("-1", "1.005", "$5", "1,000", "", "99999999999999999999")
   expect problem_with("sensor b cost={cost} stuck=0 trip=0") == :bad_cost(cost)
