@@ -62,6 +62,21 @@ test "a sensor can't be listed twice by way of a character that doesn't show" {
   expect problem_with("sensor a\u{fe0f} cost=1 stuck=0 trip=0") is not none
 }
 
+test "no name can hold any of the characters that Unicode calls invisible" {
+  invisible = List
+    .filled_by(0x110000, code => Char.of(u32(code)))
+    .filter_map(char => char)
+    .filter(unicode.is_default_ignorable)
+  expect invisible.size > 4_000
+
+  for char in invisible {
+    for name in ["{char}", "{char}b", "b{char}c", "b{char}"] {
+      expect problem_with("sensor {name} cost=1 stuck=0 trip=0") is not none
+      expect problem_with("shared {name} sensors=a stuck=0 trip=0") is not none
+    }
+  }
+}
+
 test "a bad cost is refused" {
   cost = each("-1", "1.005", "$5", "1,000", "", "99999999999999999999")
   expect problem_with("sensor b cost={cost} stuck=0 trip=0") == :bad_cost(cost)
