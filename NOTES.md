@@ -27,8 +27,8 @@ The spec leaves these open. Each says what the program does today.
 - If several designs within the limit trip least, the one that misses least is recommended, and then
   the cheapest. If several cost least, it's the one that misses least, and then trips least. After
   that, fewer sensors win.
-- A name is made of letters, digits, `-` and `_`. Case doesn't tell two names apart, and sensors and
-  shared faults can't share one.
+- A name is made of letters, accents, digits, `-` and `_`, and has no invisible characters. Case
+  doesn't tell two names apart, and sensors and shared faults can't share one.
 - An exponent has one or two digits. A smaller chance can be written out in full.
 - A list is refused if its costs add up to more than 92,233,720,368,547,758.07.
 - A line ends with LF or CR LF. A comment that runs on past any other line break is refused, since

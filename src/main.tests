@@ -119,6 +119,8 @@ test "bad input gets a message and no report" with scenarios {
     expect run_command("-", input: "") == refusal("-: no sensors are listed")
     expect run_command("-", input: "limit 0.1\n\nsensor a cost=1 stuck=0.1")
       == refusal("-: line 3: the field trip is missing")
+    expect run_command("-", input: "sensor a\u{fe0f}")
+      == refusal("-: line 1: a name can't have the invisible character U+fe0f")
     expect run_command("").exit_code == 2
     expect run_command("--help").stdout.contains("usage")
   })

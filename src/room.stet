@@ -24,6 +24,7 @@ pub type Problem =
   | break_in_comment
   | unknown_line(Text)
   | bad_name(Text)
+  | invisible_in_name(Char)
   | repeated_name(Text)
   | unknown_field(Text)
   | repeated_field(Text)
@@ -46,6 +47,7 @@ fn Problem.message(self) -> LogLine {
     :break_in_comment => "a comment runs on past a line break that isn't LF or CR LF"
     :unknown_line(word) => "a line begins with limit, sensor or shared, not {word}"
     :bad_name(word) => "expected a name made of letters, digits, - and _, but found {word}"
+    :invisible_in_name(char) => "a name can't have the invisible character U+{Int(char).hex(4)}"
     :repeated_name(name) => "the name {name} is already taken"
     :unknown_field(word) => "{word} isn't one of this line's fields, which are written FIELD=VALUE"
     :repeated_field(field) => "the field {field} is given twice"
@@ -164,9 +166,14 @@ fn Draft.add_shared_fault(edit self, words: [Str]) {
 }
 
 // Returns the name that `words` begins with, which no later line may use. A name has no punctuation
-// that could make a design's formula ambiguous.
+// that could make a design's formula ambiguous, and nothing invisible that could let one sensor
+// pass for two.
 fn Draft.take_name(edit self, words: [Str]) -> Text {
   name = words.first() else fail Problem.bad_name("")
+  for char in name.chars {
+    if unicode.is_default_ignorable(char) { fail Problem.invisible_in_name(char) }
+  }
+
   if not name.chars.all(is_name_char) { fail Problem.bad_name(name) }
   if not @name_keys.add(unicode.name_key(name)) { fail Problem.repeated_name(name) }
   name

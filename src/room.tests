@@ -59,7 +59,7 @@ test "a name can be in any script" {
 }
 
 test "a sensor can't be listed twice by way of a character that doesn't show" {
-  expect problem_with("sensor a\u{fe0f} cost=1 stuck=0 trip=0") is not none
+  expect problem_with("sensor a\u{fe0f} cost=1 stuck=0 trip=0") == :invisible_in_name('\u{fe0f}')
 }
 
 test "no name can hold any of the characters that Unicode calls invisible" {
