@@ -1,5 +1,5 @@
 // These tests run the real main on a simulated machine.
-import server/scenarios { CommandResult, run_command }
+import server/scenarios { CommandResult, run_command, start_command }
 
 const good_and_cheap = """
   sensor good cost=1200 stuck=0.01 trip=0.01
@@ -123,5 +123,15 @@ test "bad input gets a message and no report" with scenarios {
       == refusal("-: line 1: a name can't have the invisible character U+fe0f")
     expect run_command("").exit_code == 2
     expect run_command("--help").stdout.contains("usage")
+  })
+}
+
+test "output that's lost to a closed pipe gets a message, and the code 3" with scenarios {
+  arguments = each("door", "--help")
+  with_tool(() => {
+    tool = start_command(arguments)
+    tool.close_output()
+    expect tool.wait_for_exit(1s) == 3
+    expect tool.stderr().starts_with("switches: the output is incomplete: ")
   })
 }

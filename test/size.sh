@@ -18,9 +18,15 @@ echo "every design, exactly, took $(( $(date +%s) - start )) s"
 grep -q '^19,291 distinct designs from 6 sensors' report.txt
 [ "$(grep -c '^  0.*[^]]$' report.txt)" = 19291 ]
 
-# A report that can't be written isn't a success.
+# Output that can't be written isn't a success.
 if [ -c /dev/full ]; then
-  code=0
-  "$PROGRAM" room.txt > /dev/full 2> errors.txt || code=$?
-  [ "$code" = 3 ]
+  for argument in room.txt --help; do
+    code=0
+    "$PROGRAM" "$argument" > /dev/full 2> errors.txt || code=$?
+    [ "$code" = 3 ]
+  done
 fi
+
+# Nor is a report whose reader leaves partway through. This one is far more than a pipe holds.
+{ "$PROGRAM" room.txt --all 2> errors.txt || echo $? > code.txt; } | head -n 1 > first.txt
+[ "$(cat code.txt)" = 3 ]
