@@ -16,6 +16,7 @@ Options is cli.Cli { file as "FILE" }
 
 table Outcome     | exit_code: u8 {
   recommended     | 0
+  help_printed    | 0
   all_above_limit | 1
   bad_input       | 2
   output_lost     | 3
@@ -27,11 +28,20 @@ fn read_room(file: cli.FileOrDash) -> room.Room {
   room.parse(text)
 }
 
+// Prints `text`, and returns the exit code. Any other way to print would end the program with a
+// code of its own at a closed pipe.
+fn finish(text: Str, outcome: Outcome) -> u8 {
+  io.write_stdout(text) catch e {
+    return io.report(Outcome.output_lost.exit_code, "switches: the output is incomplete: {e}")
+  }
+
+  outcome.exit_code
+}
+
 fn main() -> u8 {
-  // A script can trust codes 0 and 1: the whole report on the room that was read has been printed,
-  // and the code is 0 just if it recommends something. This doesn't cover --help, which exits with
-  // 0 from inside cli.read.
-  claim if result <= 1 {
+  // Unless it asks for --help, a script can trust codes 0 and 1: the whole report on the room that
+  // was read has been printed, and the code is 0 just if it recommends something.
+  claim if result <= 1 and not cli.read<Options> failed cli.Error { reason: :help, .. } {
     any report.write(compared, _) returned text {
       io.printed() == text.bytes
         and (result == 0) == (compared.advice is not none)
@@ -42,7 +52,14 @@ fn main() -> u8 {
   // A list that was read is never called bad input.
   claim if read_room returned _ { result != 2 }
 
-  options = cli.read<Options>("switches") catch e { return cli.report(e) }
+  // The code is 3 just if output was lost.
+  claim (result == 3) == (io.write_stdout failed _)
+
+  options = cli.read<Options>("switches", prints_help: false) catch e {
+    if e.reason is not :help { return cli.report(e) }
+    return finish(e.help.map(line => "{line}\n").join(""), :help_printed)
+  }
+
   listed = read_room(options.file) catch e {
     message: LogLine = match e {
       room.Mistake(mistake) => "{options.file}: {mistake}"
@@ -59,10 +76,6 @@ fn main() -> u8 {
     is_exact: options.exact,
   }
 
-  io.with_stdout(add => add(report.write(comparison, detail))) catch e {
-    return io.report(Outcome.output_lost.exit_code, "switches: the output is incomplete: {e}")
-  }
-
   outcome: Outcome = if comparison.advice is none { :all_above_limit } else { :recommended }
-  outcome.exit_code
+  finish(report.write(comparison, detail), outcome)
 }
