@@ -136,6 +136,13 @@ test "there are one to six sensors" {
   expect parse(with_sensors(7)) fails Mistake { line: 8, problem: :too_many_sensors }
 }
 
+test "no shared fault is dropped, however many there are" {
+  chances = List.filled_by(2_000, at => "{at}e-9")
+  lines = chances.map(stuck => "shared f{stuck} sensors=s0 stuck={stuck} trip=0\n")
+  room = parse(with_sensors(1) + lines.join(""))
+  expect room.faults[1..] == chances.map(stuck => fault(0b1, stuck, "0"))
+}
+
 test "a damaged list doesn't cause a panic" (position: u16, new_byte: u8?) {
   var bytes = copy example.bytes
   at = Int(position) % bytes.size
