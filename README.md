@@ -85,6 +85,9 @@ none is within the limit, 2 for a mistake in the list or the options, and 3 if o
 - Different lines' faults are taken to be independent. If one sticks a sensor and another would trip
   it, it's stuck. The votes and their wiring are taken to be free and never to fail.
 
+Exact odds get longer with every decimal place in the list. Six sensors with 100 shared faults take
+under a second. With 1,000 they take about a second and 150 MB, or ten seconds with `--all`.
+
 NOTES.md lists the choices that were made where the spec is silent.
 
 ## How far it's checked
@@ -110,19 +113,22 @@ of Stet's own libraries, and don't say that a run finishes.
   with the same odds that costs no more stands for it. With `--ties` each has its own, and with
   `--all` so does each beaten design.
 - **The numbers.** The odds on a line are that design's own. They're exact with `--exact`, and are
-  otherwise rounded up to six figures, by less than one in the last. If a chance is accepted, it's
-  read as just the number that was written. A fault is refused for its two chances just when they
-  add up to more than 1.
+  otherwise rounded up to six figures, by less than one in the last.
 - **The exit code.** With 0 or 1, the report on the room that was read has been printed in full, and
   the code is 0 just if something was picked. The exception is `--help`, which exits with 0 too.
+  The code is 3 just if writing the output failed.
+
+Two steps of reading the list are proved too. The one that reads a chance gives just the number that
+was written, if it accepts it. The one that checks a fault's two chances refuses them just when they
+add up to more than 1. That the rest of the reader heeds their answers is only tested.
 
 **Tested on every design of up to six sensors,** and not proved: none is missing from the list, no
 two are logically identical, each names a sensor only once, and each does what its printed formula
 says.
 
 **Only tested, on examples and generated rooms:**
-- Reading the list: that a good one is accepted and a mistake is refused, and that each chance and
-  cost goes to the right sensor and field.
+- Reading the list: that a good one is accepted and a mistake is refused, that no line is dropped,
+  and that each chance and cost goes to the right sensor and field.
 - Passing the options on to the report, laying the tables out, and joining them into one text.
 - The report's opening lines, the order of a table's lines, and a line's formula, printed cost and
   count of designs with the same odds.
