@@ -20,10 +20,10 @@ pub fn is_member(sensor: SensorIndex, set: SensorSet) -> Bool {
   (set & only(sensor)) != 0
 }
 
-table Vote | word: Str {
-  any_of   | "any"
-  all_of   | "all"
-  majority | "majority"
+pub table Vote | word: Str {
+  any_of       | "any"
+  all_of       | "all"
+  majority     | "majority"
 }
 
 // Returns how many of a vote's inputs have to say "open" for the vote to say so.
@@ -67,7 +67,7 @@ fn tabulate(shuts_off: fn(SensorSet) -> Bool) -> u64 {
   rows
 }
 
-fn single(sensor: SensorIndex) -> Design {
+pub fn single(sensor: SensorIndex) -> Design {
   Design {
     sensors: only(sensor),
     wiring: :sensor(sensor),
@@ -75,7 +75,7 @@ fn single(sensor: SensorIndex) -> Design {
   }
 }
 
-fn combine(vote: Vote, inputs: [Design]) -> Design {
+pub fn combine(vote: Vote, inputs: [Design]) -> Design {
   var sensors: SensorSet = 0
   for input in inputs { sensors |= input.sensors }
 

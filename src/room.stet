@@ -4,11 +4,13 @@
 //     sensor reed   cost=25 stuck=0.01 trip=0.002
 //     sensor hall   cost=40 stuck=0.5% trip=0.3%
 //     shared magnet sensors=reed,hall stuck=0.001 trip=0  # A comment.
+//     installed any(reed, hall)
 
 import decimal
+import scan
 import unicode
 import ./chance { Chance }
-import ./designs { SensorSet, max_sensors }
+import ./designs { Design, SensorIndex, SensorSet, Vote, max_sensors }
 import ./odds { Fault }
 
 pub type Cost = Decimal(2)
@@ -16,8 +18,8 @@ pub type Cost = Decimal(2)
 pub data Sensor { name: Text, cost: Cost }
 pub type Sensors = List<Sensor> where it.size <= max_sensors
 
-// `faults` has each sensor's own fault and the shared ones.
-pub data Room { sensors: Sensors, faults: List<Fault>, limit: Chance }
+// `faults` has each sensor's own fault and the shared ones. `installed` is today's wiring.
+pub data Room { sensors: Sensors, faults: List<Fault>, limit: Chance, installed: Design? }
 
 pub type Problem =
   | not_utf8
@@ -38,6 +40,13 @@ pub type Problem =
   | repeated_sensor(Text)
   | bad_limit
   | repeated_limit
+  | no_formula
+  | unknown_vote(Text)
+  | too_few_inputs(Vote)
+  | unbalanced_brackets
+  | expected_formula(Text)
+  | leftover_text(Text)
+  | repeated_installed
   | no_limit
   | no_sensors
 
@@ -45,7 +54,7 @@ fn Problem.message(self) -> LogLine {
   match self {
     :not_utf8 => "the list isn't UTF-8 text"
     :break_in_comment => "a comment runs on past a line break that isn't LF or CR LF"
-    :unknown_line(word) => "a line begins with limit, sensor or shared, not {word}"
+    :unknown_line(word) => "a line begins with limit, sensor, shared or installed, not {word}"
     :bad_name(word) => "expected a name made of letters, digits, - and _, but found {word}"
     :invisible_in_name(char) => "a name can't have the invisible character U+{Int(char).hex(4)}"
     :repeated_name(name) => "the name {name} is already taken"
@@ -61,6 +70,13 @@ fn Problem.message(self) -> LogLine {
     :repeated_sensor(name) => "the sensor {name} is listed twice"
     :bad_limit => "expected one chance after limit, as in: limit 1e-4"
     :repeated_limit => "the limit is given twice"
+    :no_formula => "expected a formula after installed, as in: installed any(reed, hall)"
+    :unknown_vote(word) => "a vote is any, all or majority, not {word}"
+    :too_few_inputs(vote) => "the vote {vote.word} needs two or more inputs"
+    :unbalanced_brackets => "the formula's brackets don't balance"
+    :expected_formula(text) => "expected a sensor or a vote, but found {text}"
+    :leftover_text(text) => "{text} is left over after a complete formula"
+    :repeated_installed => "the installed wiring is given twice"
     :no_limit => "the limit for missed openings is missing, as in: limit 1e-4"
     :no_sensors => "no sensors are listed"
   }
@@ -80,6 +96,7 @@ type Draft {
   sensors: Sensors = [],
   faults: List<Fault> = [],
   limit: Chance? = none,
+  installed: Design? = none,
   name_keys: Set<Text> = Set(),
 }
 
@@ -93,7 +110,7 @@ pub fn parse(text: Str) -> Room {
 
   if draft.sensors.is_empty() { fail Mistake { line: none, problem: :no_sensors } }
   limit = draft.limit else fail Mistake { line: none, problem: :no_limit }
-  Room { sensors: draft.sensors, faults: draft.faults, limit }
+  Room { sensors: draft.sensors, faults: draft.faults, limit, installed: draft.installed }
 }
 
 // An editor may start a new line where `lines` doesn't. If a comment ran on there, a fault that the
@@ -125,6 +142,7 @@ fn Draft.add_line(edit self, words: [Str]) {
     "limit" => @set_limit(words[1..])
     "sensor" => @add_sensor(words[1..])
     "shared" => @add_shared_fault(words[1..])
+    "installed" => @set_installed(words[1..])
     else => fail Problem.unknown_line(words[0])
   }
 }
@@ -154,15 +172,64 @@ fn Draft.add_shared_fault(edit self, words: [Str]) {
   fields = Fields.parse(words[1..], ["sensors", "stuck", "trip"])
 
   var affected: SensorSet = 0
-  for name in fields.get("sensors").split(',') {
-    key = unicode.name_key(name)
-    index = @sensors.find_where(sensor => unicode.name_key(sensor.name) == key)
-      else fail Problem.unknown_sensor(name)
-    if designs.is_member(index, affected) { fail Problem.repeated_sensor(name) }
-    affected |= designs.only(index)
-  }
+  for name in fields.get("sensors").split(',') { _ = @mention_sensor(name, edit affected) }
 
   @faults.push(parse_fault(affected, fields))
+}
+
+// Returns the named sensor, and adds it to those that its line has mentioned so far.
+fn Draft.mention_sensor(self, name: Str, edit mentioned: SensorSet) -> SensorIndex {
+  key = unicode.name_key(name)
+  index = @sensors.find_where(sensor => unicode.name_key(sensor.name) == key)
+    else fail Problem.unknown_sensor(name)
+  if designs.is_member(index, mentioned) { fail Problem.repeated_sensor(name) }
+  mentioned |= designs.only(index)
+  index
+}
+
+fn Draft.set_installed(edit self, words: [Str]) {
+  if @installed is not none { fail Problem.repeated_installed }
+  if words.is_empty() { fail Problem.no_formula }
+  @installed = @parse_formula(words.join(" "))
+}
+
+// A vote whose closing bracket is still to come.
+type OpenVote { vote: Vote, inputs: List<Design> = [] }
+
+const word_ends = ascii_set("(), ")
+
+// The open votes are kept in a list and not by recursion, so that no number of brackets can
+// overflow the stack.
+fn Draft.parse_formula(self, formula: Str) -> Design {
+  var input = scan.new(formula), open = List<OpenVote>()
+  var mentioned: SensorSet = 0
+  loop {
+    if input.skip_to_token() is none { fail Problem.unbalanced_brackets }
+
+    word = input.eat_until_one_of(word_ends)
+    if word.is_empty() { fail Problem.expected_formula(input.rest) }
+    if input.eat_token("(") {
+      vote = Vote.all.first_where(known => known.word == word) else fail Problem.unknown_vote(word)
+      open.push(OpenVote { vote })
+      continue
+    }
+
+    var design = designs.single(@mention_sensor(word, edit mentioned))
+    while input.eat_token(")") {
+      closed = open.pop() else fail Problem.unbalanced_brackets
+      if closed.inputs.is_empty() { fail Problem.too_few_inputs(closed.vote) }
+      design = designs.combine(closed.vote, closed.inputs + [design])
+    }
+
+    if input.skip_to_token() is none {
+      if not open.is_empty() { fail Problem.unbalanced_brackets }
+      return design
+    }
+
+    edit innermost = open.last() else fail Problem.leftover_text(input.rest)
+    if not input.eat_token(",") { fail Problem.leftover_text(input.rest) }
+    innermost.inputs.push(design)
+  }
 }
 
 // Returns the name that `words` begins with, which no later line may use. A name has no punctuation
