@@ -1,10 +1,10 @@
 // Everything that the program finds out about a room.
 
 import ./advice { Advice, Limit, is_cheapest, is_quietest, is_within }
-import ./designs
-import ./odds { Readings, places_of }
+import ./designs { Design }
+import ./odds { Readings, chance_of_miss, chance_of_trip, places_of }
 import ./room { Room }
-import ./tradeoffs { Rated, beats, is_rated_for, is_safest_first }
+import ./tradeoffs { Rated, beats, is_rated_for, is_safest_first, miss, trip }
 
 pub type Comparison {
   pub readonly room: Room,
@@ -12,6 +12,7 @@ pub type Comparison {
   pub readonly is_beaten: List<Bool>,
   pub readonly limit: Limit,
   pub readonly advice: Advice?,
+  pub readonly installed: Size?,  // The position of today's wiring in the ranking.
 }
   // Each of the room's designs is here once, with its own odds and cost.
   claim is_permutation(@ranked.map(rated => rated.design), designs.enumerate(@room.sensors.size))
@@ -49,6 +50,15 @@ pub type Comparison {
     }
   }
 
+  // The design that stands for today's wiring does just what the officer's does, and has its odds.
+  claim (@installed is none) == (@room.installed is none)
+  claim if @installed is some(at) and @room.installed is some(written) {
+    at < @ranked.size
+      and @ranked[at].design.is_identical_to(written)
+      and miss(@ranked[at]) == chance_of_miss(written, @room.faults)
+      and trip(@ranked[at]) == chance_of_trip(written, @room.faults)
+  }
+
 pub fn Comparison.of(room: Room) -> Comparison {
   claim result.room == room
 
@@ -57,5 +67,11 @@ pub fn Comparison.of(room: Room) -> Comparison {
   limit = Limit(room.limit, readings.places)
   is_beaten = tradeoffs.find_beaten(ranked)
   picks = advice.recommend(ranked, limit)
-  Comparison { room, ranked, is_beaten, limit, advice: picks }
+  installed = room.installed.map(written => position_of(written, ranked))
+  Comparison { room, ranked, is_beaten, limit, advice: picks, installed }
+}
+
+fn position_of(design: Design, ranked: [Rated]) -> Size {
+  ranked.find_where(rated => rated.design.is_identical_to(design))
+    else panic("every arrangement of the room's sensors is ranked")
 }

@@ -55,6 +55,14 @@ pub fn Design.shuts_off(self, saying_open: SensorSet) -> Bool {
   ((@truth_table >> saying_open) & 1) == 1
 }
 
+pub fn Design.is_identical_to(self, other: Design) -> Bool {
+  claim if result {
+    every open in 0..set_count { @shuts_off(open) == other.shuts_off(open) }
+  }
+
+  @truth_table == other.truth_table
+}
+
 // Returns a formula such as "any(reed, all(latch, beam))".
 pub fn Design.describe(self, names: [Text]) -> Text { @wiring.describe(names) }
 

@@ -118,3 +118,27 @@ test "no design is missing" {
   count = each(1..=6)
   expect enumerate(count).size == count_by_formula(count)
 }
+
+// Returns every formula on the first `count` sensors, even those that only respell another. Each
+// vote's inputs are in one order, since a vote only counts them.
+fn every_formula(count: SensorCount) -> List<Design> {
+  var known: List<List<Design>> = [[]]
+  for sensors in 1..(1 << count) {
+    var found = List.filled_by(count, sensor => single(sensor)).filter(d => d.sensors == sensors)
+    for inputs in partitions(sensors, known) {
+      for vote in Vote.all { found.push(combine(vote, inputs)) }
+    }
+
+    known.push(found)
+  }
+
+  known.flat_map(designs => designs)
+}
+
+test "any formula that could be installed is identical to a design on the same sensors" {
+  set_time_limit(120s)
+  sensors_by_table = Map.of(enumerate(6), design => (design.truth_table, design.sensors))
+  for written in every_formula(6) {
+    expect sensors_by_table.get(written.truth_table) == written.sensors
+  }
+}

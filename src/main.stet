@@ -1,5 +1,6 @@
 import cli
 import io
+import ./advice { is_within }
 import ./comparison { Comparison }
 import ./report
 import ./room
@@ -20,6 +21,17 @@ table Outcome     | exit_code: u8 {
   all_above_limit | 1
   bad_input       | 2
   output_lost     | 3
+  room_needs_work | 4
+}
+
+fn outcome_of(comparison: Comparison) -> Outcome {
+  if comparison.advice is none { return :all_above_limit }
+  at = comparison.installed else return :recommended
+  if comparison.limit.allows(comparison.ranked[at]) { :recommended } else { :room_needs_work }
+}
+
+spec fn is_installed_above_limit(comparison: Comparison) -> Bool {
+  comparison.installed is some(at) and not is_within(comparison.ranked[at], comparison.limit)
 }
 
 fn read_room(file: cli.FileOrDash) -> room.Room {
@@ -39,12 +51,14 @@ fn finish(text: Str, outcome: Outcome) -> u8 {
 }
 
 fn main() -> u8 {
-  // Unless it asks for --help, a script can trust codes 0 and 1: the whole report on the room that
-  // was read has been printed, and the code is 0 just if it recommends something.
-  claim if result <= 1 and not cli.read<Options> failed cli.Error { reason: :help, .. } {
+  // Unless it asks for --help, a script can trust codes 0, 1 and 4: the whole report on the room
+  // that was read has been printed. The code is 1 just if it recommends nothing, and otherwise it's
+  // 4 just if today's wiring is above the limit.
+  claim if (result is 0 | 1 | 4) and not cli.read<Options> failed cli.Error { reason: :help, .. } {
     any report.write(compared, _) returned text {
       io.printed() == text.bytes
-        and (result == 0) == (compared.advice is not none)
+        and (result == 1) == (compared.advice is none)
+        and (result == 4) == (compared.advice is not none and is_installed_above_limit(compared))
         and any read_room(_) returned was_read { compared.room == was_read }
     }
   }
@@ -76,6 +90,5 @@ fn main() -> u8 {
     is_exact: options.exact,
   }
 
-  outcome: Outcome = if comparison.advice is none { :all_above_limit } else { :recommended }
-  finish(report.write(comparison, detail), outcome)
+  finish(report.write(comparison, detail), outcome_of(comparison))
 }

@@ -7,7 +7,11 @@ const good_and_cheap = """
   """
 
 fn with_tool(scene: fn()) {
-  files: [(Str, [u8])] = [("door", "limit 0.1\n{good_and_cheap}"), ("binary", [0xff])]
+  files: [(Str, [u8])] = [
+    ("door", "limit 0.1\n{good_and_cheap}"),
+    ("wired", "limit 0.01\n{good_and_cheap}\ninstalled cheap"),
+    ("binary", [0xff]),
+  ]
   scenarios.run(main, autostart: false, files: files, scene)
 }
 
@@ -127,11 +131,59 @@ test "bad input gets a message and no report" with scenarios {
 }
 
 test "output that's lost to a closed pipe gets a message, and the code 3" with scenarios {
-  arguments = each("door", "--help")
+  arguments = each("door", "wired", "--help")
   with_tool(() => {
     tool = start_command(arguments)
     tool.close_output()
     expect tool.wait_for_exit(1s) == 3
     expect tool.stderr().starts_with("switches: the output is incomplete: ")
+  })
+}
+
+// Returns the table with this title, or none if the report hasn't one.
+fn table_in(report: Str, title: Str) -> Text? {
+  (_, rest) = report.cut_text("\n{title}:\n")
+  (try rest).cut_text("\n\n").0
+}
+
+test "today's wiring is rated, and spelt as --all spells it" with scenarios {
+  with_tool(() => {
+    run = run_command(
+      "- --exact",
+      input: "limit 0.2\n{good_and_cheap}\ninstalled majority(cheap, good)",
+    )
+    expect run.exit_code == 0
+    expect table_in(run.stdout, "Installed today") == """
+        miss   needless trip      cost  design
+        0.109  0.001          1,201.50  all(good, cheap)  [within the limit]
+      """
+  })
+}
+
+test "the code is 4 if today's wiring is above the limit, unless every design is" with scenarios {
+  (limit, exit_code) = each(("0.1", 0), ("0.0{"9".repeat(60)}", 4), ("0.001", 4), ("0.0009", 1))
+  with_tool(() => {
+    run = run_command("-", input: "limit {limit}\n{good_and_cheap}\ninstalled cheap")
+    expect run.exit_code == exit_code
+    expect run.stdout.contains("cheap  [within the limit") == (exit_code == 0)
+    expect run.stdout.contains("cheap  [above the limit, not recommended") == (exit_code != 0)
+  })
+}
+
+test "a mistake in the formula gets a message with its line, and no report" with scenarios {
+  (formula, message) = each(
+    ("", "expected a formula after installed, as in: installed any(reed, hall)"),
+    ("both(good, cheap)", "a vote is any, all or majority, not both"),
+    ("any(good)", "the vote any needs two or more inputs"),
+    ("any(good, cheap", "the formula's brackets don't balance"),
+    ("any(good, )", "expected a sensor or a vote, but found \")\""),
+    ("good cheap", "expected the formula to end, but found cheap"),
+    ("any(good cheap)", "expected a comma or a closing bracket, but found \"cheap)\""),
+    ("any(good, best)", "no sensor above this line is named best"),
+    ("any(good, good)", "the sensor good is listed twice"),
+  )
+  with_tool(() => {
+    expect run_command("-", input: "limit 0.1\n{good_and_cheap}\ninstalled {formula}")
+      == refusal("-: line 4: {message}")
   })
 }

@@ -36,6 +36,7 @@ spec fn belongs_under(title: Str, comparison: Comparison, at: Int) -> Bool {
   match title {
     "Recommended" =>
       within and comparison.advice is some(picks) and (at == picks.quietest or at == picks.cheapest)
+    "Installed today" => comparison.installed == at
     "Best tradeoffs within the limit" => within and not beaten
     "Best tradeoffs above the limit, not recommended" => not within and not beaten
     "Beaten designs within the limit" => within and beaten
@@ -46,6 +47,10 @@ spec fn belongs_under(title: Str, comparison: Comparison, at: Int) -> Bool {
 
 spec fn is_truthful(table: Table, comparison: Comparison) -> Bool {
   every line in table.lines { belongs_under(table.title, comparison, line.at) }
+}
+
+spec fn is_section(table: Table) -> Bool {
+  any section in Section.all { table.title == section.title }
 }
 
 // Says whether the design has a line. Unless ties are listed, one with the same odds that costs no
@@ -98,17 +103,27 @@ fn Report.tables(self) -> List<Table> {
       and table.lines == @recommended(picks)
   }
 
+  claim if @comparison.installed is some(at) {
+    any table in result {
+      table.title == "Installed today" and table.lines == [@installed_line(at)]
+    }
+  }
+
   // No unbeaten design is left out of the tradeoffs, and nor is a beaten one if those are asked
   // for.
   claim every at in 0..@comparison.ranked.size {
     if @detail.lists_beaten or not @comparison.is_beaten[at] {
-      any table in result { table.title != "Recommended" and @shows(table.lines, at) }
+      any table in result { is_section(table) and @shows(table.lines, at) }
     }
   }
 
   var tables = List<Table>()
   if @comparison.advice is some(advice) {
     tables.push(Table { title: "Recommended", lines: @recommended(advice) })
+  }
+
+  if @comparison.installed is some(at) {
+    tables.push(Table { title: "Installed today", lines: [@installed_line(at)] })
   }
 
   for section in Section.all {
@@ -143,6 +158,14 @@ fn Report.recommended(self, advice: Advice) -> List<Line> {
   }
 
   [Line { at: advice.quietest, note: "fewest needless trips" }, Line { at: advice.cheapest, note }]
+}
+
+fn Report.installed_line(self, at: Size) -> Line {
+  is_allowed = @comparison.limit.allows(@comparison.ranked[at])
+  Line {
+    at,
+    note: if is_allowed { "within the limit" } else { "above the limit, not recommended" },
+  }
 }
 
 // Returns the positions of a section's designs, safest first.

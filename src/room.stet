@@ -45,6 +45,7 @@ pub type Problem =
   | too_few_inputs(Vote)
   | unbalanced_brackets
   | expected_formula(Text)
+  | expected_comma(Text)
   | leftover_text(Text)
   | repeated_installed
   | no_limit
@@ -75,7 +76,8 @@ fn Problem.message(self) -> LogLine {
     :too_few_inputs(vote) => "the vote {vote.word} needs two or more inputs"
     :unbalanced_brackets => "the formula's brackets don't balance"
     :expected_formula(text) => "expected a sensor or a vote, but found {text}"
-    :leftover_text(text) => "{text} is left over after a complete formula"
+    :expected_comma(text) => "expected a comma or a closing bracket, but found {text}"
+    :leftover_text(text) => "expected the formula to end, but found {text}"
     :repeated_installed => "the installed wiring is given twice"
     :no_limit => "the limit for missed openings is missing, as in: limit 1e-4"
     :no_sensors => "no sensors are listed"
@@ -227,7 +229,7 @@ fn Draft.parse_formula(self, formula: Str) -> Design {
     }
 
     edit innermost = open.last() else fail Problem.leftover_text(input.rest)
-    if not input.eat_token(",") { fail Problem.leftover_text(input.rest) }
+    if not input.eat_token(",") { fail Problem.expected_comma(input.rest) }
     innermost.inputs.push(design)
   }
 }

@@ -332,7 +332,7 @@ test "a mistake in a formula is refused" {
   expect problem_with_formula("a, b") == :leftover_text(", b")
 
   // This isn't the sensor ab.
-  expect problem_with_formula("any(a b, c)") == :leftover_text("b, c)")
+  expect problem_with_formula("any(a b, c)") == :expected_comma("b, c)")
   expect problem_with_formula("any(a, d)") == :unknown_sensor("d")
   expect problem_with_formula("any(c, magnet)") == :unknown_sensor("magnet")
   expect problem_with_formula("all") == :unknown_sensor("all")
