@@ -155,7 +155,7 @@ test "today's wiring is rated, and spelt as --all spells it" with scenarios {
     expect run.exit_code == 0
     expect table_in(run.stdout, "Installed today") == """
         miss   needless trip      cost  design
-        0.109  0.001          1,201.50  all(good, cheap)  [within the limit]
+        0.109  0.001          1,201.50  all(good, cheap)  [within the limit; defeated by good, cheap]
       """
   })
 }
@@ -185,5 +185,26 @@ test "a mistake in the formula gets a message with its line, and no report" with
   with_tool(() => {
     expect run_command("-", input: "limit 0.1\n{good_and_cheap}\ninstalled {formula}")
       == refusal("-: line 4: {message}")
+  })
+}
+
+test "the faults that defeat today's wiring are named in the order of their lines" with scenarios {
+  room = """
+    limit 1
+    sensor a cost=1 stuck=0.1 trip=0
+    shared early sensors=a stuck=0.1 trip=0
+    sensor B cost=1 stuck=0.1 trip=0
+    sensor sound cost=1 stuck=0 trip=0.1
+    shared shaking sensors=a,b,sound stuck=0 trip=0.1
+    """
+  (formula, row) = each(
+    ("all(sound, b, a)", "all(a, B, sound)  [within the limit; defeated by a, early, B, late]"),
+    ("majority(a, b, sound)", "majority(a, B, sound)  [within the limit; defeated by late]"),
+    ("any(a, any(b, sound))", "any(a, B, sound)  [within the limit]"),
+    ("sound", "sound  [within the limit]"),
+  )
+  with_tool(() => {
+    list = "{room}\ninstalled {formula}\nshared late sensors=a,b stuck=1e-99 trip=0"
+    expect run_command("-", input: list).stdout.contains("  {row}\n")
   })
 }

@@ -8,7 +8,14 @@ import ./designs { Design, SensorSet, is_member, max_sensors, set_count }
 
 // A sensor's own fault, or one that several share. At any time it sticks all of its sensors, trips
 // them all, or does neither, independently of the other faults. Its chances count 10^-places.
-pub type Fault { sensors: SensorSet, sticks: Nat, trips: Nat, idle: Nat, places: Size }
+pub type Fault {
+  pub readonly name: Text,
+  sensors: SensorSet,
+  sticks: Nat,
+  trips: Nat,
+  idle: Nat,
+  places: Size,
+}
   claim @sticks.value() + @trips.value() + @idle.value() == power(10, @places)
 
 pub spec fn is_above_one(a: Chance, b: Chance) -> Bool {
@@ -17,10 +24,11 @@ pub spec fn is_above_one(a: Chance, b: Chance) -> Bool {
 }
 
 // Returns none if the chances add up to more than 1, as a fault never sticks and trips at once.
-pub fn Fault.of(sensors: SensorSet, stuck: Chance, trip: Chance) -> Fault? {
+pub fn Fault.of(name: Str, sensors: SensorSet, stuck: Chance, trip: Chance) -> Fault? {
   claim (result is none) == is_above_one(stuck, trip)
   claim if result is some(fault) {
-    fault.sensors == sensors
+    fault.name == name
+      and fault.sensors == sensors
       and stuck.equals(fault.sticks.value(), fault.places)
       and trip.equals(fault.trips.value(), fault.places)
   }
@@ -29,7 +37,17 @@ pub fn Fault.of(sensors: SensorSet, stuck: Chance, trip: Chance) -> Fault? {
   sticks = stuck.units_at(places)
   trips = trip.units_at(places)
   idle = try chance.ten_to_the(places).checked_sub(sticks.add(trips))
-  Fault { sensors, sticks, trips, idle, places }
+  Fault { name, sensors, sticks, trips, idle, places }
+}
+
+// Says whether this fault can stick, and the design then leaves the laser on with the door open,
+// though all of the other sensors work.
+pub fn Fault.defeats(self, design: Design) -> Bool {
+  // If the design works when nothing fails, that's just when it could miss an opening in a room
+  // that had no other fault.
+  claim if design.shuts_off(set_count - 1) { result == (chance_of_miss(design, [self]) > 0) }
+
+  not @sticks.is_zero() and not design.shuts_off((set_count - 1) & ~@sensors)
 }
 
 // The odds that come of these faults count 10^-places_of(faults).

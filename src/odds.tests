@@ -1,7 +1,7 @@
 fn known(text: Str) -> Chance { Chance.parse(text) else panic("that's a chance") }
 
 fn fault(sensors: SensorSet, stuck: Str, trip: Str) -> Fault {
-  Fault.of(sensors, known(stuck), known(trip)) else panic("those add up to at most 1")
+  Fault.of("f", sensors, known(stuck), known(trip)) else panic("those add up to at most 1")
 }
 
 // Returns the odds of a miss and of a needless trip, for a formula on the sensors a, b and c.
@@ -37,8 +37,8 @@ test "a sensor that one fault sticks and another trips is stuck, in either order
 }
 
 test "a fault's chances can add up to 1, but no more" {
-  expect Fault.of(1, known("0.7"), known("30%")) is not none
-  expect Fault.of(1, known("0.7"), known("0.30000000000000000000001")) is none
+  expect Fault.of("f", 1, known("0.7"), known("30%")) is not none
+  expect Fault.of("f", 1, known("0.7"), known("0.30000000000000000000001")) is none
 }
 
 test "odds that are too small for a float aren't lost" {
@@ -101,4 +101,15 @@ test "listing one more fault, wherever it goes, never lowers the odds of a miss"
     before = Chance { units: without.odds(design).miss, places: without.places }
     expect with_extra.odds(design).miss.compare(before.units_at(with_extra.places)) >= 0
   }
+}
+
+fn defeated_by(fault: Fault) -> List<Text> {
+  designs.enumerate(2).filter(design => fault.defeats(design)).map(d => d.describe(["a", "b"]))
+}
+
+test "a fault defeats the designs that can't do without its sensors, if it can stick at all" {
+  expect defeated_by(fault(0b01, "1e-99", "0")) == ["a", "all(a, b)"]
+  expect defeated_by(fault(0b11, "1", "0")) == ["a", "b", "any(a, b)", "all(a, b)"]
+  expect defeated_by(fault(0b100, "0.5", "0")).is_empty()
+  expect defeated_by(fault(0b11, "0.000", "0.5")).is_empty()
 }

@@ -162,10 +162,20 @@ fn Report.recommended(self, advice: Advice) -> List<Line> {
 
 fn Report.installed_line(self, at: Size) -> Line {
   is_allowed = @comparison.limit.allows(@comparison.ranked[at])
-  Line {
-    at,
-    note: if is_allowed { "within the limit" } else { "above the limit, not recommended" },
-  }
+  verdict = if is_allowed { "within the limit" } else { "above the limit, not recommended" }
+  @line_with_weak_points(at, verdict)
+}
+
+fn Report.line_with_weak_points(self, at: Size, note: Str) -> Line {
+  names = @weak_points(at)
+  if names.is_empty() { return Line { at, note } }
+  Line { at, note: "{note}; defeated by {names.join(", ")}" }
+}
+
+// Returns the names of the faults that defeat a design by themselves.
+fn Report.weak_points(self, at: Size) -> List<Text> {
+  design = @comparison.ranked[at].design
+  @comparison.room.faults.filter(fault => fault.defeats(design)).map(fault => fault.name)
 }
 
 // Returns the positions of a section's designs, safest first.

@@ -18,7 +18,8 @@ pub type Cost = Decimal(2)
 pub data Sensor { name: Text, cost: Cost }
 pub type Sensors = List<Sensor> where it.size <= max_sensors
 
-// `faults` has each sensor's own fault and the shared ones. `installed` is today's wiring.
+// `faults` has each sensor's own fault and the shared ones, in the order of their lines.
+// `installed` is today's wiring.
 pub data Room { sensors: Sensors, faults: List<Fault>, limit: Chance, installed: Design? }
 
 pub type Problem =
@@ -165,18 +166,18 @@ fn Draft.add_sensor(edit self, words: [Str]) {
   // If all of the costs can be added up, then so can any design's.
   if @sensors.sum(sensor => sensor.cost).checked_add(cost) is none { fail Problem.costs_too_large }
 
-  @faults.push(parse_fault(designs.only(@sensors.size), fields))
+  @faults.push(parse_fault(name, designs.only(@sensors.size), fields))
   @sensors.push(Sensor { name, cost })
 }
 
 fn Draft.add_shared_fault(edit self, words: [Str]) {
-  _ = @take_name(words)
+  name = @take_name(words)
   fields = Fields.parse(words[1..], ["sensors", "stuck", "trip"])
 
   var affected: SensorSet = 0
-  for name in fields.get("sensors").split(',') { _ = @mention_sensor(name, edit affected) }
+  for sensor in fields.get("sensors").split(',') { _ = @mention_sensor(sensor, edit affected) }
 
-  @faults.push(parse_fault(affected, fields))
+  @faults.push(parse_fault(name, affected, fields))
 }
 
 // Returns the named sensor, and adds it to those that its line has mentioned so far.
@@ -272,10 +273,10 @@ fn Fields.get(self, field: Str) -> Text {
   @values.get(field) else fail Problem.missing_field(field)
 }
 
-fn parse_fault(sensors: SensorSet, fields: Fields) -> Fault {
+fn parse_fault(name: Str, sensors: SensorSet, fields: Fields) -> Fault {
   stuck = parse_chance(fields.get("stuck"))
   trip = parse_chance(fields.get("trip"))
-  Fault.of(sensors, stuck, trip) else fail Problem.chances_above_one
+  Fault.of(name, sensors, stuck, trip) else fail Problem.chances_above_one
 }
 
 fn parse_chance(text: Str) -> Chance { Chance.parse(text) else fail Problem.bad_chance(text) }

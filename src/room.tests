@@ -11,8 +11,9 @@ const example = """
   installed any(reed, all(latch, Höhe))
   """
 
-fn fault(sensors: SensorSet, stuck: Str, trip: Str) -> Fault {
-  Fault.of(sensors, parse_chance(stuck), parse_chance(trip)) else panic("those add up to at most 1")
+fn fault(name: Str, sensors: SensorSet, stuck: Str, trip: Str) -> Fault {
+  Fault.of(name, sensors, parse_chance(stuck), parse_chance(trip))
+    else panic("those add up to at most 1")
 }
 
 test "a list is read" {
@@ -21,10 +22,10 @@ test "a list is read" {
   expect room.sensors.map(sensor => "{sensor.name} {sensor.cost}")
     == ["reed 25.00", "latch 19.99", "Höhe 0.00"]
   expect room.faults == [
-    fault(0b001, "0.01", "0.002"),
-    fault(0b010, "2e-3", "1%"),
-    fault(0b100, "0", "0"),
-    fault(0b101, "0.001", "0"),
+    fault("reed", 0b001, "0.01", "0.002"),
+    fault("latch", 0b010, "2e-3", "1%"),
+    fault("Höhe", 0b100, "0", "0"),
+    fault("magnet", 0b101, "0.001", "0"),
   ]
 }
 
@@ -141,7 +142,7 @@ test "no shared fault is dropped, however many there are" {
   chances = List.filled_by(2_000, at => "{at}e-9")
   lines = chances.map(stuck => "shared f{stuck} sensors=s0 stuck={stuck} trip=0\n")
   room = parse(with_sensors(1) + lines.join(""))
-  expect room.faults[1..] == chances.map(stuck => fault(0b1, stuck, "0"))
+  expect room.faults[1..] == chances.map(stuck => fault("f{stuck}", 0b1, stuck, "0"))
 }
 
 test "a damaged list doesn't cause a panic" (position: u16, new_byte: u8?) {
@@ -205,10 +206,10 @@ fn written(lines: [List<Text>]) -> Text {
   lines.map(words => "{words.join(" ")} # limit 1\n").join("")
 }
 
-fn Rates.fault_on(self, sensors: SensorSet) -> Fault {
+fn Rates.fault_on(self, name: Str, sensors: SensorSet) -> Fault {
   stuck = Chance { units: Nat.from_u64(u64(@stuck)), places: 3 }
   trip = Chance { units: Nat.from_u64(u64(@trip)), places: 3 }
-  Fault.of(sensors, stuck, trip) else panic("those add up to at most 1")
+  Fault.of(name, sensors, stuck, trip) else panic("those add up to at most 1")
 }
 
 test "any room reads back, with each fault on its own sensors" (plan: Plan) {
@@ -219,10 +220,12 @@ test "any room reads back, with each fault on its own sensors" (plan: Plan) {
   var faults = List<Fault>()
   for at, sensor in plan.sensors {
     expect room.sensors[at] == Sensor { name: "s{at}", cost: Cost.units(sensor.cents) }
-    faults.push(sensor.rates.fault_on(1 << at))
+    faults.push(sensor.rates.fault_on("s{at}", 1 << at))
   }
 
-  for shared in plan.shared { faults.push(shared.rates.fault_on(plan.affected(shared))) }
+  for at, shared in plan.shared {
+    faults.push(shared.rates.fault_on("f{at}", plan.affected(shared)))
+  }
 
   expect room.faults == faults
 }
