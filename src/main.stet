@@ -10,6 +10,7 @@ data Options {
   file: cli.FileOrDash,  // the sensors, shared faults and limit, or - for standard input
   ties: Bool,            // give each of several designs with the same odds its own line
   all: Bool,             // list every design, even those that are beaten
+  steps: Bool,           // show what each sum of money buys, even if nothing is installed
   exact: Bool,           // print every digit of the odds
 }
 
@@ -87,6 +88,7 @@ fn main() -> u8 {
   detail = report.Detail {
     lists_ties: options.ties or options.all,
     lists_beaten: options.all,
+    lists_steps: options.steps or listed.installed is not none,
     is_exact: options.exact,
   }
 

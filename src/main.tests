@@ -208,3 +208,240 @@ test "the faults that defeat today's wiring are named in the order of their line
     expect run_command("-", input: list).stdout.contains("  {row}\n")
   })
 }
+
+const two_sensors = """
+  sensor reed  cost=25  stuck=0.01  trip=0.002
+  sensor hall  cost=40  stuck=0.005 trip=0.004
+  """
+
+const magnet = "shared magnet sensors=reed,hall stuck=5e-4 trip=0"
+
+// Returns the room of examples/three.txt, with more lines after its second sensor and at its end.
+fn three_sensors(middle: Str = "", end: Str = "") -> Text {
+  """
+    limit 1e-3
+    {two_sensors}
+    {middle}
+    sensor latch cost=120 stuck=0.002 trip=1%
+    {magnet}
+    shared frame sensors=reed,latch stuck=0 trip=1e-3
+    {end}
+    """
+}
+
+// Returns the report on that room, with `tables` just before the best tradeoffs.
+fn report_on_three(tables: Str) -> Text {
+  """
+    18 distinct designs from 3 sensors, 13 unbeaten on both odds.
+    The limit for missed openings is 0.001.
+    Odds are rounded up to 6 figures.
+
+    Recommended:
+      miss        needless trip    cost  design
+      5.79761e-4  1.05532e-3     185.00  majority(reed, hall, latch)  [fewest needless trips]
+      5.49975e-4  6.97256e-3      65.00  any(reed, hall)  [lowest cost]
+
+    {tables}
+
+    Best tradeoffs within the limit:
+      miss        needless trip    cost  design
+      1.09995e-6  1.69132e-2     185.00  any(reed, hall, latch)
+      1.09950e-5  1.49421e-2     160.00  any(hall, latch)
+      2.09900e-5  1.29671e-2     145.00  any(reed, latch)
+      3.08851e-5  1.09960e-2     185.00  any(all(reed, hall), latch)
+      5.49975e-4  6.97256e-3      65.00  any(reed, hall)
+      5.59871e-4  5.00147e-3     185.00  any(all(reed, latch), hall)
+      5.69866e-4  3.02641e-3     185.00  any(reed, all(hall, latch))
+      5.79761e-4  1.05532e-3     185.00  majority(reed, hall, latch)
+
+    Best tradeoffs above the limit, not recommended:
+      miss        needless trip    cost  design
+      2.54888e-3  1.04740e-3     185.00  all(any(reed, hall), latch)
+      5.51740e-3  5.18461e-5     185.00  all(any(reed, latch), hall)
+      7.48651e-3  4.39301e-5     160.00  all(hall, latch)
+      1.54426e-2  1.19461e-5      65.00  all(reed, hall)
+      1.74117e-2  4.02999e-6     185.00  all(reed, hall, latch)
+
+    """
+}
+
+test "wiring above the limit gets the steps that would mend it" with scenarios {
+  tables = """
+    Installed today:
+      miss        needless trip   cost  design
+      1.04950e-2  2.98651e-3     25.00  reed  [above the limit, not recommended; defeated by reed, magnet]
+
+    Steps within the limit:
+      miss        needless trip   extra  design
+      5.49975e-4  6.97256e-3      40.00  any(reed, hall)  [add hall; defeated by magnet]
+      5.79761e-4  1.05532e-3     160.00  majority(reed, hall, latch)  [add hall, latch; defeated by magnet]
+    """
+  with_tool(() => {
+    expect run_command("-", input: three_sensors(end: "installed reed"))
+      == CommandResult { exit_code: 4, stdout: report_on_three(tables) }
+  })
+}
+
+test "wiring within the limit can be kept, and a quieter step may miss more" with scenarios {
+  tables = """
+    Installed today:
+      miss        needless trip   cost  design
+      5.49975e-4  6.97256e-3     65.00  any(reed, hall)  [within the limit; defeated by magnet]
+
+    Steps within the limit:
+      miss        needless trip   extra  design
+      5.49975e-4  6.97256e-3       0.00  any(reed, hall)  [keep as installed; defeated by magnet]
+      5.79761e-4  1.05532e-3     120.00  majority(reed, hall, latch)  [add latch; misses more than today; defeated by magnet]
+    """
+  with_tool(() => {
+    expect run_command(
+      "-",
+      input: three_sensors(middle: "installed any ( HALL,reed ) # since the refit"),
+    ) == CommandResult { stdout: report_on_three(tables) }
+  })
+}
+
+test "with --steps and nothing installed, every sensor has to be bought" with scenarios {
+  tables = """
+    Steps within the limit:
+      miss        needless trip   extra  design
+      5.49975e-4  6.97256e-3      65.00  any(reed, hall)  [add reed, hall; defeated by magnet]
+      5.79761e-4  1.05532e-3     185.00  majority(reed, hall, latch)  [add reed, hall, latch; defeated by magnet]
+    """
+  with_tool(() => {
+    expect run_command("- --steps", input: three_sensors())
+      == CommandResult { stdout: report_on_three(tables) }
+  })
+}
+
+test "a step may need only rewiring, and --exact applies to both tables" with scenarios {
+  list = "limit 1e-3\n{two_sensors}\n{magnet}\ninstalled majority(hall, reed)"
+  with_tool(() => {
+    expect run_command("- --exact --all", input: list) == CommandResult {
+      exit_code: 4,
+      stdout: """
+        4 distinct designs from 2 sensors, 4 unbeaten on both odds.
+        The limit for missed openings is 0.001.
+        Odds are exact.
+
+        Recommended:
+          miss         needless trip   cost  design
+          0.000549975  0.005989004    65.00  any(reed, hall)  [fewest needless trips and lowest cost]
+
+        Installed today:
+          miss         needless trip   cost  design
+          0.015442525  0.000007996    65.00  all(reed, hall)  [above the limit, not recommended; defeated by reed, hall, magnet]
+
+        Steps within the limit:
+          miss         needless trip  extra  design
+          0.000549975  0.005989004     0.00  any(reed, hall)  [rewire only; defeated by magnet]
+
+        Best tradeoffs within the limit:
+          miss         needless trip   cost  design
+          0.000549975  0.005989004    65.00  any(reed, hall)
+
+        Best tradeoffs above the limit, not recommended:
+          miss         needless trip   cost  design
+          0.0054975    0.003998       40.00  hall
+          0.010495     0.001999       25.00  reed
+          0.015442525  0.000007996    65.00  all(reed, hall)
+
+        """,
+    }
+  })
+}
+
+test "if nothing is within the limit, today's wiring is rated but there are no steps"
+    with scenarios {
+  list = "limit 1e-4\n{two_sensors}\n{magnet}\ninstalled any(reed, hall)"
+  with_tool(() => {
+    expect run_command("- --steps", input: list) == CommandResult {
+      exit_code: 1,
+      stdout: """
+        4 distinct designs from 2 sensors, 4 unbeaten on both odds.
+        The limit for missed openings is 0.0001.
+        Odds are rounded up to 6 figures.
+
+        Nothing is recommended: every design is above the limit.
+
+        Installed today:
+          miss        needless trip   cost  design
+          5.49975e-4  5.98901e-3     65.00  any(reed, hall)  [above the limit, not recommended; defeated by magnet]
+
+        Best tradeoffs above the limit, not recommended:
+          miss        needless trip   cost  design
+          5.49975e-4  5.98901e-3     65.00  any(reed, hall)
+          5.49750e-3  3.99800e-3     40.00  hall
+          1.04950e-2  1.99900e-3     25.00  reed
+          1.54426e-2  7.99600e-6     65.00  all(reed, hall)
+
+        """,
+    }
+  })
+}
+
+test "today's wiring wins a tie, and a fault that can't stick defeats nothing" with scenarios {
+  list = """
+    limit 1%
+    sensor spare cost=0 stuck=0.01 trip=0
+    shared cable sensors=spare stuck=0 trip=0
+    sensor any cost=30 stuck=0 trip=0
+    installed any(any, spare)
+    """
+  with_tool(() => {
+    expect run_command("- --ties", input: list) == CommandResult {
+      stdout: """
+        4 distinct designs from 2 sensors, 2 unbeaten on both odds.
+        The limit for missed openings is 0.01.
+        Odds are rounded up to 6 figures.
+
+        Recommended:
+          miss        needless trip   cost  design
+          0           0              30.00  any  [fewest needless trips]
+          1.00000e-2  0               0.00  spare  [lowest cost, but a dearer design beats it]
+
+        Installed today:
+          miss  needless trip   cost  design
+          0     0              30.00  any(spare, any)  [within the limit]
+
+        Steps within the limit:
+          miss  needless trip  extra  design
+          0     0               0.00  any(spare, any)  [keep as installed]
+
+        Best tradeoffs within the limit:
+          miss  needless trip   cost  design
+          0     0              30.00  any
+          0     0              30.00  any(spare, any)
+
+        """,
+    }
+  })
+}
+
+test "a formula with a repeated sensor or leftover text gets no report" with scenarios {
+  sensors = "limit 1e-3\n{two_sensors}\nsensor latch cost=120 stuck=0.002 trip=1%"
+  with_tool(() => {
+    expect run_command("-", input: "{sensors}\ninstalled any(all(reed, hall), all(reed, latch))")
+      == refusal("-: line 5: the sensor reed is listed twice")
+    expect run_command("-", input: "{sensors}\ninstalled any(reed, hall) latch")
+      == refusal("-: line 5: expected the formula to end, but found latch")
+  })
+}
+
+test "a step names a free sensor, and misses more even if only the exact odds show it"
+    with scenarios {
+  list = """
+    limit 1
+    sensor old cost=5 stuck=0.09999995 trip=0.1
+    sensor free cost=0 stuck=0 trip=0
+    shared rare sensors=free stuck=0.09999995{"0".repeat(30)}1 trip=0
+    installed old
+    """
+  with_tool(() => {
+    report = run_command(each("-", "- --all", "- --ties", "- --steps"), input: list).stdout
+    expect table_in(report, "Steps within the limit") == """
+        miss        needless trip  extra  design
+        1.00000e-1  0               0.00  free  [add free; misses more than today; defeated by rare]
+      """
+  })
+}

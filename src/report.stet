@@ -7,11 +7,12 @@ import unicode
 import ./advice { Advice, is_within }
 import ./chance { Chance, Written, meaning }
 import ./comparison { Comparison }
+import ./steps
 import ./tradeoffs { Rated, is_safest_first, miss, trip }
 
 const figures = 6
 
-pub data Detail { lists_ties: Bool, lists_beaten: Bool, is_exact: Bool }
+pub data Detail { lists_ties: Bool, lists_beaten: Bool, lists_steps: Bool, is_exact: Bool }
 
 type Report { comparison: read Comparison, names: List<Text>, detail: Detail }
 
@@ -24,7 +25,10 @@ table Section   | title: Str                                        | is_beaten:
 
 // A line shows the design at this position in the ranking.
 data Line { at: Size, note: Text = "" }
-data Table { title: Text, lines: List<Line> }
+data Table { title: Text, lines: List<Line>, money: Money = :cost }
+
+// A table gives its designs' full cost, or else what they add to today's. The case is the heading.
+type Money = cost | extra
 
 // Says whether a title tells the truth about the design at this position. It goes by the words that
 // the engineer reads, and not by the columns of Section.
@@ -37,6 +41,7 @@ spec fn belongs_under(title: Str, comparison: Comparison, at: Int) -> Bool {
     "Recommended" =>
       within and comparison.advice is some(picks) and (at == picks.quietest or at == picks.cheapest)
     "Installed today" => comparison.installed == at
+    "Steps within the limit" => within
     "Best tradeoffs within the limit" => within and not beaten
     "Best tradeoffs above the limit, not recommended" => not within and not beaten
     "Beaten designs within the limit" => within and beaten
@@ -126,6 +131,11 @@ fn Report.tables(self) -> List<Table> {
     tables.push(Table { title: "Installed today", lines: [@installed_line(at)] })
   }
 
+  if @detail.lists_steps and @comparison.advice is not none {
+    lines = steps.find(@comparison).map(at => @step_line(at))
+    tables.push(Table { title: "Steps within the limit", lines, money: :extra })
+  }
+
   for section in Section.all {
     if section.is_beaten and not @detail.lists_beaten { continue }
 
@@ -164,6 +174,25 @@ fn Report.installed_line(self, at: Size) -> Line {
   is_allowed = @comparison.limit.allows(@comparison.ranked[at])
   verdict = if is_allowed { "within the limit" } else { "above the limit, not recommended" }
   @line_with_weak_points(at, verdict)
+}
+
+fn Report.step_line(self, at: Size) -> Line {
+  rated = @comparison.ranked[at]
+  to_buy = steps.sensors_to_buy(rated.design, @comparison.room).map(sensor => sensor.name)
+  var note: Text = if @comparison.installed == at {
+    "keep as installed"
+  } else if to_buy.is_empty() {
+    "rewire only"
+  } else {
+    "add {to_buy.join(", ")}"
+  }
+
+  if @comparison.installed is some(today)
+      and rated.odds.miss.compare(@comparison.ranked[today].odds.miss) > 0 {
+    note.add("; misses more than today")
+  }
+
+  @line_with_weak_points(at, note)
 }
 
 fn Report.line_with_weak_points(self, at: Size, note: Str) -> Line {
@@ -222,8 +251,8 @@ fn line_for_ties(tied: [Size]) -> Line {
 fn Report.table_text(self, table: Table) -> Text {
   proved require is_truthful(table, @comparison)
 
-  headings: List<Text> = ["", "miss", "needless trip", "cost", "design"]
-  rows = table.lines.map(line => @row(line))
+  headings: List<Text> = ["", "miss", "needless trip", table.money.name, "design"]
+  rows = table.lines.map(line => @row(line, table.money))
   "{table.title}:\n{unicode.format_table([headings] + rows, [:left, :left, :left, :right])}"
 }
 
@@ -239,18 +268,23 @@ spec fn Report.reads_as(self, text: [u8], units: Nat) -> Bool {
 }
 
 // The empty first cell indents the row.
-fn Report.row(self, line: Line) -> List<Text> {
+fn Report.row(self, line: Line, money: Money) -> List<Text> {
   claim result.size == 5
     and @reads_as(result[1], @comparison.ranked[line.at].odds.miss)
     and @reads_as(result[2], @comparison.ranked[line.at].odds.trip)
 
   rated = @comparison.ranked[line.at]
   formula = rated.design.describe(@names)
+  amount = match money {
+    :cost => rated.cost
+    :extra => steps.extra_cost(rated.design, @comparison.room)
+  }
+
   [
     "",
     @odds_text(rated.odds.miss),
     @odds_text(rated.odds.trip),
-    rated.cost.text().with_commas(),
+    amount.text().with_commas(),
     if line.note.is_empty() { formula } else { "{formula}  [{line.note}]" },
   ]
 }
