@@ -83,13 +83,18 @@ def unbeaten_odds(designs):
     return kept
 
 
-def run(text, *flags):
-    """Returns the exit code, the opening lines, and each section's (design, figures, note) rows."""
+def run_for_blocks(text, *flags):
+    """Returns the exit code, and the report's paragraphs."""
     done = subprocess.run(
         [os.environ["PROGRAM"], "-", *flags], input=text, capture_output=True, text=True
     )
     assert done.stderr == "", done.stderr
-    summary, *blocks = done.stdout.strip().split("\n\n")
+    return done.returncode, done.stdout.strip().split("\n\n")
+
+
+def run(text, *flags):
+    """Returns the exit code, the opening lines, and each section's (design, figures, note) rows."""
+    code, (summary, *blocks) = run_for_blocks(text, *flags)
     sections = {}
     for block in blocks:
         title, *lines = block.split("\n")
@@ -98,7 +103,7 @@ def run(text, *flags):
             miss, trip, cost, formula, *note = re.split(" {2,}", line.strip())
             figures = (Fraction(miss), Fraction(trip), Fraction(cost.replace(",", "")))
             sections[title].append((behavior_of(formula), figures, "".join(note)))
-    return done.returncode, summary.split("\n"), sections
+    return code, summary.split("\n"), sections
 
 
 def check(rng, count, shared_count, chances):
@@ -174,8 +179,106 @@ def check(rng, count, shared_count, chances):
     assert listed == sorted(best), text
 
 
+def random_formula(rng, names):
+    if len(names) == 1:
+        return names[0]
+    cuts = sorted(rng.sample(range(1, len(names)), rng.randint(1, len(names) - 1)))
+    inputs = [random_formula(rng, names[a:b]) for a, b in zip([0] + cuts, cuts + [len(names)])]
+    return f"{rng.choice(list(VOTES))}({', '.join(inputs)})"
+
+
+def sensors_in(formula):
+    return set(re.findall(r"\b[a-f]\b", formula))
+
+
+def cells(block):
+    return [re.split(" {2,}", line.strip()) for line in block.split("\n")[2:]]
+
+
+def check_wiring(rng, count, chances):
+    """Checks the two tables on today's wiring, and that they change nothing else."""
+    costs, faults, lines = {}, {}, []
+
+    def add_fault(name, sensors, start):
+        sticks = rng.choice(chances)
+        trips = min(rng.choice(chances), 1000 - sticks)
+        faults[name] = sensors, sticks, trips
+        lines.append(f"{start} stuck={sticks}e-3 trip={trips}e-3\n")
+
+    for name in NAMES[:count]:
+        costs[name] = rng.choice([0, 5, 5, 10, 900])
+        add_fault(name, [name], f"sensor {name} cost={costs[name]}")
+        if rng.random() < 0.4:
+            sensors = rng.sample(list(costs), rng.randint(1, len(costs)))
+            add_fault(f"s{name}", sensors, f"shared s{name} sensors={','.join(sensors)}")
+
+    designs = model(costs, list(faults.values()))
+    written = random_formula(rng, rng.sample(list(costs), rng.randint(1, count)))
+    near = rng.choice([designs[behavior_of(written)], rng.choice(list(designs.values()))])[0]
+    limit_units = max(math.floor(near * 10**60) - rng.randint(0, 1), 0)
+    limit = Fraction(limit_units, 10**60)
+    bare = f"limit {limit_units}e-60\n" + "".join(lines)
+
+    # Each design's spelling, in the order that --all first lists them.
+    bare_code, bare_blocks = run_for_blocks(bare, "--all", "--exact")
+    spelling = {behavior_of(row[3]): row[3] for block in bare_blocks[1:] for row in cells(block)}
+    allowed = [design for design in spelling if designs[design][0] <= limit]
+
+    def row(design, money, notes):
+        weak = [
+            name for name, (sensors, sticks, _) in faults.items()
+            if sticks > 0 and not design[READINGS.index(frozenset(costs) - set(sensors))]
+        ]
+        notes = notes + [f"defeated by {', '.join(weak)}"] * bool(weak)
+        return [*designs[design][:2], money, spelling[design], f"[{'; '.join(notes)}]"]
+
+    def steps(today, owned):
+        to_buy = {design: sorted(sensors_in(spelling[design]) - owned) for design in allowed}
+        extra = {design: sum(costs[name] for name in to_buy[design]) for design in allowed}
+        rows = []
+        for money in sorted(set(extra.values())):
+            best = min(
+                (design for design in allowed if extra[design] == money),
+                key=lambda design: (designs[design][1], designs[design][0], design != today),
+            )
+            if rows and designs[best][1] >= rows[-1][1]:
+                continue
+            action = f"add {', '.join(to_buy[best])}" if to_buy[best] else "rewire only"
+            notes = ["keep as installed" if best == today else action]
+            if today and designs[best][0] > designs[today][0]:
+                notes.append("misses more than today")
+            rows.append(row(best, money, notes))
+        return [("Steps within the limit:", rows)] * bool(rows)
+
+    def expect(text, flags, expected_code, tables):
+        code, blocks = run_for_blocks(text, "--exact", *flags)
+        added = blocks[2:2 + len(tables)]
+        printed = [
+            (block.split("\n")[0], [[Fraction(n.replace(",", "")) for n in r[:3]] + r[3:]
+                                    for r in cells(block)])
+            for block in added
+        ]
+        assert (code, printed) == (expected_code, tables), text
+        if "--all" in flags:
+            assert blocks[:2] + blocks[2 + len(tables):] == bare_blocks, text
+
+    expect(bare, ["--steps", "--all"], bare_code, steps(None, set()))
+
+    today, owned = behavior_of(written), sensors_in(written)
+    verdict = "within the limit" if today in allowed else "above the limit, not recommended"
+    rated = row(today, sum(costs[name] for name in owned), [verdict])
+    tables = [("Installed today:", [rated])] + steps(today, owned)
+    code = 0 if today in allowed else 4 if allowed else 1
+    for flags in [[], ["--all"], ["--ties", "--steps"]]:
+        expect(f"{bare}installed {written}\n", flags, code, tables)
+
+
 rng = random.Random(1)
 for _ in range(100):
     check(rng, rng.randint(1, 4), rng.randint(0, 3), [0, 0, 1, 10, 10, 333, 500, 1000])
 check(rng, 5, 3, [0, 10])
 check(rng, 6, 3, range(1, 50))
+for _ in range(200):
+    check_wiring(rng, rng.randint(1, 4), rng.choice([[0, 0, 10], [0, 1, 10, 10, 333, 1000]]))
+check_wiring(rng, 5, [0, 10])
+check_wiring(rng, 6, range(50))

@@ -18,6 +18,15 @@ echo "every design, exactly, took $(( $(date +%s) - start )) s"
 grep -q '^19,291 distinct designs from 6 sensors' report.txt
 [ "$(grep -c '^  0.*[^]]$' report.txt)" = 19291 ]
 
+# Wiring that needs every sensor to work is above the limit, and each of the 69 faults defeats it.
+{ cat room.txt; echo 'installed all(s5, all(s4, majority(s3, s2)), s1, s0)'; } > wired.txt
+code=0
+"$PROGRAM" wired.txt --exact > report.txt || code=$?
+[ "$code" = 4 ]
+faults="s0, s1, s2, s3, s4, s5, $(seq -f 'f%g' -s ', ' 63)"
+grep -qF "all(s0, s1, s2, s3, s4, s5)  [above the limit, not recommended; defeated by $faults]" report.txt
+grep -q '\[rewire only; defeated by ' report.txt
+
 # Output that can't be written isn't a success.
 if [ -c /dev/full ]; then
   for argument in room.txt --help; do
