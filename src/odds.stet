@@ -47,6 +47,7 @@ pub fn Fault.defeats(self, design: Design) -> Bool {
   // that had no other fault.
   claim if design.shuts_off(set_count - 1) { result == (chance_of_miss(design, [self]) > 0) }
 
+  proof misses_from_one_fault(design, self, set_count)
   not @sticks.is_zero() and not design.shuts_off((set_count - 1) & ~@sensors)
 }
 

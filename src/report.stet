@@ -41,7 +41,7 @@ spec fn belongs_under(title: Str, comparison: Comparison, at: Int) -> Bool {
     "Recommended" =>
       within and comparison.advice is some(picks) and (at == picks.quietest or at == picks.cheapest)
     "Installed today" => comparison.installed == at
-    "Steps within the limit" => within
+    "Steps within the limit" => within and steps.is_best_buy(at, comparison)
     "Best tradeoffs within the limit" => within and not beaten
     "Best tradeoffs above the limit, not recommended" => not within and not beaten
     "Beaten designs within the limit" => within and beaten
@@ -114,6 +114,14 @@ fn Report.tables(self) -> List<Table> {
     }
   }
 
+  claim if @detail.lists_steps and @comparison.advice is not none {
+    any table in result {
+      table.title == "Steps within the limit"
+        and table.money == :extra
+        and table.lines == @step_lines()
+    }
+  }
+
   // No unbeaten design is left out of the tradeoffs, and nor is a beaten one if those are asked
   // for.
   claim every at in 0..@comparison.ranked.size {
@@ -132,8 +140,7 @@ fn Report.tables(self) -> List<Table> {
   }
 
   if @detail.lists_steps and @comparison.advice is not none {
-    lines = steps.find(@comparison).map(at => @step_line(at))
-    tables.push(Table { title: "Steps within the limit", lines, money: :extra })
+    tables.push(Table { title: "Steps within the limit", lines: @step_lines(), money: :extra })
   }
 
   for section in Section.all {
@@ -171,12 +178,31 @@ fn Report.recommended(self, advice: Advice) -> List<Line> {
 }
 
 fn Report.installed_line(self, at: Size) -> Line {
+  claim result.at == at and @names_weak_points(result)
+  claim if is_within(@comparison.ranked[at], @comparison.limit) {
+    result.note.starts_with("within the limit")
+  } else {
+    result.note.starts_with("above the limit, not recommended")
+  }
+
   is_allowed = @comparison.limit.allows(@comparison.ranked[at])
   verdict = if is_allowed { "within the limit" } else { "above the limit, not recommended" }
   @line_with_weak_points(at, verdict)
 }
 
+fn Report.step_lines(self) -> List<Line> {
+  claim result.map(line => line.at) == steps.find(@comparison)
+  claim every line in result {
+    steps.is_best_buy(line.at, @comparison) and @names_weak_points(line)
+  }
+
+  steps.find(@comparison).map(at => @step_line(at))
+}
+
 fn Report.step_line(self, at: Size) -> Line {
+  claim result.at == at and @names_weak_points(result)
+  claim result.note.starts_with("keep as installed") == (@comparison.installed == at)
+
   rated = @comparison.ranked[at]
   to_buy = steps.sensors_to_buy(rated.design, @comparison.room).map(sensor => sensor.name)
   var note: Text = if @comparison.installed == at {
@@ -195,7 +221,17 @@ fn Report.step_line(self, at: Size) -> Line {
   @line_with_weak_points(at, note)
 }
 
+// Says whether the line's note ends with the faults that defeat its design, if there are any.
+spec fn Report.names_weak_points(self, line: Line) -> Bool {
+  rated = @comparison.ranked.get(line.at) else return false
+  names =
+    @comparison.room.faults.filter(fault => fault.defeats(rated.design)).map(fault => fault.name)
+  names.is_empty() or line.note.bytes.ends_with("; defeated by ".bytes + names.join(", "))
+}
+
 fn Report.line_with_weak_points(self, at: Size, note: Str) -> Line {
+  claim result.at == at and result.note.starts_with(note) and @names_weak_points(result)
+
   names = @weak_points(at)
   if names.is_empty() { return Line { at, note } }
   Line { at, note: "{note}; defeated by {names.join(", ")}" }
@@ -277,7 +313,7 @@ fn Report.row(self, line: Line, money: Money) -> List<Text> {
   formula = rated.design.describe(@names)
   amount = match money {
     :cost => rated.cost
-    :extra => steps.extra_cost(rated.design, @comparison.room)
+    :extra => steps.extra_cost(line.at, @comparison)
   }
 
   [

@@ -7,8 +7,7 @@ fn steps_for(limit: Str, sensors: Str, installed: Str = "") -> List<Text> {
   names = listed.sensors.map(sensor => sensor.name)
   compared = Comparison.of(listed)
   find(compared)
-    .map(at => compared.ranked[at].design)
-    .map(design => "{extra_cost(design, listed)} {design.describe(names)}")
+    .map(at => "{extra_cost(at, compared)} {compared.ranked[at].design.describe(names)}")
 }
 
 const good_and_cheap = """

@@ -148,3 +148,26 @@ proof fn chances_add_up_to_one(
     one_reading_is_certain(is_open, set_count, stuck, pushed)
   }
 }
+
+// With one fault and the door open, either every sensor says so, or all but the fault's do.
+proof fn misses_from_one_fault(design: Design, fault: Fault, sets: Int) {
+  require 0 <= sets <= set_count
+
+  spec working = (set_count - 1) & ~fault.sensors
+  spec misses = range_list(0, sets)
+    .sum(set => if design.shuts_off(set) { 0 } else { chance_of(:door_open(set), [fault], 0, 0) })
+  claim if design.shuts_off(set_count - 1) {
+    misses
+      == if working < sets and not design.shuts_off(working) { fault.sticks.value() } else { 0 }
+  }
+
+  if sets > 0 {
+    misses_from_one_fault(design, fault, sets - 1)
+    prove if sets < set_count {
+      chance_of(:door_open(sets - 1), [fault], 0, 0)
+        == if sets - 1 == working { fault.sticks.value() } else { 0 }
+    } by {
+      unfold chance_of(:door_open(sets - 1), [fault], 0, 0) 2
+    }
+  }
+}
