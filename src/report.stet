@@ -174,6 +174,11 @@ fn Report.recommended(self, advice: Advice) -> List<Line> {
     "lowest cost"
   }
 
+  // The prover has to be shown where in the note these words are.
+  prove if @comparison.is_beaten[advice.cheapest] {
+    appears_at(note, "a dearer design beats it", 17)
+  }
+
   [Line { at: advice.quietest, note: "fewest needless trips" }, Line { at: advice.cheapest, note }]
 }
 

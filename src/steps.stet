@@ -49,9 +49,8 @@ pub spec fn is_allowed(at: Int, comparison: Comparison) -> Bool {
   0 <= at < comparison.ranked.size and is_within(comparison.ranked[at], comparison.limit)
 }
 
-// Says whether the design at `at` is within the limit, and the best there that its extra cost can
-// buy. Fewer trips are better, then fewer misses, then today's wiring, and then an earlier
-// position.
+// Says whether the design at `at` is within the limit, and the best such that its extra cost buys.
+// Fewer trips are better, then fewer misses, then today's wiring, and then an earlier position.
 pub spec fn is_best_buy(at: Int, comparison: Comparison) -> Bool {
   ranked = comparison.ranked
   is_allowed(at, comparison) and every other in 0..ranked.size {
@@ -87,6 +86,7 @@ fn is_preferred(a: Candidate, b: Candidate, comparison: Comparison) -> Bool {
     < (b.extra, 0, 0, comparison.installed != b.at, b.at)
 }
 
+// The order of is_preferred, for positions in the ranking.
 spec fn is_no_worse(a: Int, b: Int, comparison: Comparison) -> Bool {
   comparison.ranked.get(a) is some(x)
     and comparison.ranked.get(b) is some(y)
