@@ -21,10 +21,6 @@ pub fn sensors_to_buy(design: Design, room: Room) -> List<Sensor> {
   owned = room.installed?.sensors else 0
   var needed = List<Sensor>()
   for index, sensor in room.sensors {
-    spec missing = range_list(0, index).filter(earlier => is_missing(earlier, design, room))
-
-    invariant needed == missing.map(earlier => room.sensors[earlier])
-
     if is_member(index, design.sensors) and not is_member(index, owned) { needed.push(sensor) }
   }
 

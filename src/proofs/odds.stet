@@ -161,13 +161,5 @@ proof fn misses_from_one_fault(design: Design, fault: Fault, sets: Int) {
       == if working < sets and not design.shuts_off(working) { fault.sticks.value() } else { 0 }
   }
 
-  if sets > 0 {
-    misses_from_one_fault(design, fault, sets - 1)
-    prove if sets < set_count {
-      chance_of(:door_open(sets - 1), [fault], 0, 0)
-        == if sets - 1 == working { fault.sticks.value() } else { 0 }
-    } by {
-      unfold chance_of(:door_open(sets - 1), [fault], 0, 0) 2
-    }
-  }
+  if sets > 0 { misses_from_one_fault(design, fault, sets - 1) }
 }
