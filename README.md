@@ -8,7 +8,8 @@ them from any, all and majority votes (19,291 for six), and works out two exact 
 - **needless trip:** the door is shut, and the laser goes off.
 
 It lists the designs that nothing else beats on both. Of the designs within your limit for missed
-openings, it recommends the one that trips least and the one that costs least.
+openings, it recommends the one that trips least and the one that costs least. It can also rate
+the wiring that's there today, and show what each sum of money buys.
 
 ## Running it
 
@@ -69,10 +70,40 @@ Best tradeoffs above the limit, not recommended:
 |-|-|
 | `--ties` | Gives each of several designs with the same odds its own line. Otherwise the cheapest stands for them. |
 | `--all` | Lists every design, even those that are beaten. |
+| `--steps` | Shows what each sum of money buys, even if the list has no `installed` line. |
 | `--exact` | Prints every digit of the odds. Designs are always compared exactly. |
 
 Give `-` as the file to read standard input. The exit code is 0 if a design is recommended, 1 if
-none is within the limit, 2 for a mistake in the list or the options, and 3 if output was lost.
+none is within the limit, 2 for a mistake in the list or the options, and 3 if output was lost. It's
+4 in place of 0 if today's wiring is above the limit.
+
+## Today's wiring, and what to buy next
+
+Add the line `installed reed` to that file, and two more tables come before the best tradeoffs:
+
+```
+Installed today:
+  miss        needless trip   cost  design
+  1.04950e-2  2.98651e-3     25.00  reed  [above the limit, not recommended; defeated by reed, magnet]
+
+Steps within the limit:
+  miss        needless trip   extra  design
+  5.49975e-4  6.97256e-3      40.00  any(reed, hall)  [add hall; defeated by magnet]
+  5.79761e-4  1.05532e-3     160.00  majority(reed, hall, latch)  [add hall, latch; defeated by magnet]
+```
+
+- Today's wiring is spelt as in `--all`, so `majority(hall, reed)` shows as `all(reed, hall)`.
+- `extra` is the cost of the sensors that today's wiring doesn't use. Dropping one refunds nothing.
+  Each step is an alternative to the others, priced from today's wiring.
+- A step is the design within the limit, beaten or not, that trips least for its extra cost. It's
+  only shown if it trips less than the step before. Ties go to the one that misses least, then to
+  today's wiring, and then to the one that `--all` lists first.
+- A step says `keep as installed`, `rewire only` or which sensors to `add`, and then whether it
+  `misses more than today`.
+- `defeated by` names each fault whose `stuck` chance is above 0, and that leaves the laser on with
+  the door open when just its sensors stick.
+
+`--all` and `--ties` don't change these tables. There are no steps if nothing is within the limit.
 
 ## Writing the list
 
@@ -82,6 +113,9 @@ none is within the limit, 2 for a mistake in the list or the options, and 3 if o
   it says "open". Every field is required, and a line's two chances add up to at most 1.
 - A `shared` fault sticks or trips all of its sensors together, on top of their own faults. It comes
   after the sensors that it names, and there can be any number of them.
+- One `installed` line may give today's wiring, as in `installed any(reed, all(hall, latch))`. A
+  formula is a sensor's name, or `any`, `all` or `majority` of two or more formulas. It names a
+  sensor only once, and comes after the sensors that it names.
 - Different lines' faults are taken to be independent. If one sticks a sensor and another would trip
   it, it's stuck. The votes and their wiring are taken to be free and never to fail.
 
@@ -108,15 +142,25 @@ of Stet's own libraries, and don't say that a run finishes.
   other, and ties go as NOTES.md says. Nothing beats the first, and only a dearer design can beat
   the second.
 - **The tables.** "Recommended" has just the two picks, which may be one design, and their labels
-  are true. Every design in another table is on the side of the limit that its title says, and is
+  are true. Every tradeoff and beaten design is on the side of the limit that its title says, and is
   beaten or unbeaten as it says. Every unbeaten design has a line among the tradeoffs, or else one
   with the same odds that costs no more stands for it. With `--ties` each has its own, and with
   `--all` so does each beaten design.
+- **Today's wiring.** Its line has a design that does just what the wiring that was read does, with
+  the same odds. The line says truly whether those are within your limit.
+- **The steps.** No step is above your limit. If a design within the limit fits a sum of money, so
+  does a step that trips no more. Each step is the best for its extra cost, with the last ties going
+  by the ranking, and costs more and trips less than the one before. Each has a line, which says
+  `keep as installed` just if it's today's wiring.
+- **The weak points.** A line in those two tables ends by naming the faults that defeat its design,
+  if there are any. For a design that shuts off when every sensor says "open", those are just the
+  faults that could make it miss in a room that had no other fault.
 - **The numbers.** The odds on a line are that design's own. They're exact with `--exact`, and are
   otherwise rounded up to six figures, by less than one in the last.
-- **The exit code.** With 0 or 1, the report on the room that was read has been printed in full, and
-  the code is 0 just if something was picked. The exception is `--help`, which exits with 0 too.
-  The code is 3 just if writing the output failed.
+- **The exit code.** With 0, 1 or 4, the report on the room that was read has been printed in full.
+  The code is 1 just if nothing was picked, and otherwise it's 4 just if today's wiring is above the
+  limit. The exception is `--help`, which exits with 0 too. The code is 3 just if writing the output
+  failed.
 
 Two steps of reading the list are proved too. The one that reads a chance gives just the number that
 was written, if it accepts it. The one that checks a fault's two chances refuses them just when they
@@ -124,17 +168,22 @@ add up to more than 1. That the rest of the reader heeds their answers is only t
 
 **Tested on every design of up to six sensors,** and not proved: none is missing from the list, no
 two are logically identical, each names a sensor only once, and each does what its printed formula
-says.
+says and reads back from it. Any formula that could be installed is logically identical to one of
+them, on the same sensors.
 
 **Only tested, on examples and generated rooms:**
 - Reading the list: that a good one is accepted and a mistake is refused, that no line is dropped,
-  and that each chance and cost goes to the right sensor and field.
+  and that each chance and cost goes to the right sensor and field. That includes the faults' names
+  and order, and that the wiring that's read is the formula that you wrote.
 - Passing the options on to the report, laying the tables out, and joining them into one text.
 - The report's opening lines, the order of a table's lines, and a line's formula, printed cost and
   count of designs with the same odds.
+- The notes `add`, `rewire only` and `misses more than today`, and that `defeated by` is left out if
+  no fault defeats the design.
 
 test/reference.py checks the built program's reports against a separate model that lists every
 combination of faults, and test/size.sh runs it on six sensors with 63 shared faults.
 
-**Checked at run time:** an index or a sum that the compiler can't show to be in range. If one
-weren't, the program would stop with code 101 rather than print a wrong answer.
+**Checked at run time:** an index or a sum that the compiler can't show to be in range, and that
+today's wiring is among the designs. If not, the program would stop with code 101 rather than print
+a wrong answer.
