@@ -1,7 +1,9 @@
 # Notes
 
 ## Open questions
-None.
+1. **Which way is the N of `1 in N` rounded?** The ticket doesn't say. It's rounded down, since a
+   larger N looks safer, which rule 2 forbids. So 0.006 is `1 in 166`, where a calculator's 166.67
+   would round to 167. The report's third line is as the ticket words it, and doesn't say "down".
 
 ## Rules that must always hold
 1. A design above my limit for missed openings is never recommended, whatever it saves.
@@ -16,6 +18,8 @@ None.
    more.
 10. What's said of today's wiring is true of the formula that I wrote.
 11. No fault that alone defeats today's wiring or a step goes unnamed.
+12. `--one-in` changes only how figures are written. The same designs come in the same tables and
+    order, with the same notes and exit code, even where two rows then read alike.
 
 ## Other rules that a user would notice
 - A majority is more than half, so a tied vote isn't one. Votes of 2 of 4 and 3 of 6 aren't among
@@ -27,6 +31,8 @@ None.
   cheapest design within the limit is named even if dearer ones beat it.
 - A design that's exactly at the limit is within it. If the limit has more than six figures, the
   rounded odds of a design that's within it can be printed a little above it.
+- With `--one-in`, the limit's N is rounded down like a design's. So a design that's within the
+  limit never shows a smaller N than the limit's, and one that's just above it may show the same N.
 - If several designs within the limit trip least, the one that misses least is recommended, and then
   the cheapest. If several cost least, it's the one that misses least, and then trips least. After
   that, fewer sensors win.
