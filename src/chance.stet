@@ -125,6 +125,22 @@ pub fn Chance.rounded_text(self, figures: Size) -> Text {
   if exponent == 0 { mantissa } else { "{mantissa}e{exponent}" }
 }
 
+// The significant figures of the N in "1 in N".
+pub const one_in_figures = 3
+
+// Returns a text such as "1 in 33,300" or "1 in 2.5", or else "0". A larger N is a smaller chance,
+// so N is rounded down, and a design never looks better than it is.
+pub fn Chance.one_in_text(self) -> Text {
+  // N is at least 1, so two decimal places hold all of its figures.
+  decimals = one_in_figures - 1
+  division = ten_to_the(@places + decimals).div_rem(@units) else return "0"
+  digits = division.quotient.decimal()
+  rounded = digits[..one_in_figures].pad_end(digits.size, '0')
+  point = rounded.size - decimals
+  fraction = without_trailing_zeros(rounded[point..])
+  "1 in {with_point(rounded[..point].with_commas(), fraction)}"
+}
+
 fn with_point(whole: Str, fraction: Str) -> Text {
   claim result == pointed(whole, fraction)
 

@@ -50,4 +50,41 @@ test "a rounded chance is the least one of its length that isn't too low" (
   expect known(text).units_at(20) == known("{units.round_up(step)}e-9").units_at(20)
 }
 
+test "1 in N has three figures, with commas and no zeros after its point" {
+  expect known("0.003").one_in_text() == "1 in 333"
+  expect known("0.03").one_in_text() == "1 in 33.3"
+  expect known("0.00003").one_in_text() == "1 in 33,300"
+  expect known("0.4").one_in_text() == "1 in 2.5"
+  expect known("0.1").one_in_text() == "1 in 10"
+  expect known("0.99").one_in_text() == "1 in 1.01"
+  expect known(each("1", "100%")).one_in_text() == "1 in 1"
+  expect known(each("0", "0.000")).one_in_text() == "0"
+}
+
+test "N is rounded down, however near it is to the next figure" {
+  expect known("0.006").one_in_text() == "1 in 166"
+  expect known("0.32").one_in_text() == "1 in 3.12"
+  expect known("0.9901").one_in_text() == "1 in 1"
+  expect known("0.001").one_in_text() == "1 in 1,000"
+  expect known("0.001{"0".repeat(100)}1").one_in_text() == "1 in 999"
+  expect known("0.000{"9".repeat(100)}").one_in_text() == "1 in 1,000"
+}
+
+test "N is written out in full, however large" {
+  expect known("0.{"000".repeat(2_000)}006").one_in_text() == "1 in 166{",000".repeat(2_000)}"
+}
+
+test "N is the largest number of three figures that doesn't look safer" (units: Billionths) {
+  if units == 0 { return }
+
+  var hundredths = 100, step = 1
+  while (hundredths + step) * units <= 100_000_000_000 {
+    hundredths += step
+    if hundredths == 1_000 * step { step *= 10 }
+  }
+
+  number = "{(hundredths / 100).with_commas()}.{(hundredths % 100).zero_pad(2)}"
+  expect known("{units}e-9").one_in_text() == "1 in {number.without_trailing_zeros()}"
+}
+
 test "no text makes the reader panic" (text: Text) { _ = Chance.parse(text) }
