@@ -12,7 +12,8 @@ data Options {
   all: Bool,             // list every design, even those that are beaten
   steps: Bool,           // show what each sum of money buys, even if nothing is installed
   exact: Bool,           // print every digit of the odds
-}
+  one_in: Bool,          // write the odds as "1 in N"
+} where not (one_in and exact), "--one-in and --exact can't be given together"
 
 Options is cli.Cli { file as "FILE" }
 
@@ -89,7 +90,7 @@ fn main() -> u8 {
     lists_ties: options.ties or options.all,
     lists_beaten: options.all,
     lists_steps: options.steps or listed.installed is not none,
-    is_exact: options.exact,
+    notation: if options.one_in { :one_in } else if options.exact { :exact } else { :rounded },
   }
 
   finish(report.write(comparison, detail), outcome_of(comparison))

@@ -1,5 +1,5 @@
 // These tests run the real main on a simulated machine.
-import server/scenarios { CommandResult, run_command, start_command }
+import server/scenarios { CommandResult, run_command, start_command, write_file }
 
 const good_and_cheap = """
   sensor good cost=1200 stuck=0.01 trip=0.01
@@ -443,5 +443,267 @@ test "a step names a free sensor, and misses more even if only the exact odds sh
         miss        needless trip  extra  design
         1.00000e-1  0               0.00  free  [add free; misses more than today; defeated by rare]
       """
+  })
+}
+
+test "--one-in writes both odds and the limit as 1 in N" with scenarios {
+  list = """
+    limit 0.01
+    sensor reed cost=25 stuck=0.003 trip=3%
+    """
+  with_tool(() => {
+    expect run_command("- --one-in", input: list) == CommandResult {
+      stdout: """
+        1 distinct design from 1 sensor, 1 unbeaten on both odds.
+        The limit for missed openings is 0.01 (1 in 100).
+        Odds are shown as 1 in N, to 3 figures.
+
+        Recommended:
+          miss      needless trip   cost  design
+          1 in 333  1 in 33.3      25.00  reed  [fewest needless trips and lowest cost]
+
+        Best tradeoffs within the limit:
+          miss      needless trip   cost  design
+          1 in 333  1 in 33.3      25.00  reed
+
+        """,
+    }
+  })
+}
+
+test "--one-in applies to today's wiring and the steps, and keeps the code 4" with scenarios {
+  list = """
+    limit 1e-3
+    sensor reed cost=25 stuck=0.005 trip=0.01
+    sensor hall cost=40 stuck=0.005 trip=0.003
+    shared magnet sensors=reed,hall stuck=0.0004 trip=0
+    installed reed
+    """
+  with_tool(() => {
+    write_file("room.txt", list)
+    expect run_command("room.txt --one-in") == CommandResult {
+      exit_code: 4,
+      stdout: """
+        4 distinct designs from 2 sensors, 3 unbeaten on both odds.
+        The limit for missed openings is 0.001 (1 in 1,000).
+        Odds are shown as 1 in N, to 3 figures.
+
+        Recommended:
+          miss        needless trip   cost  design
+          1 in 2,350  1 in 77.1      65.00  any(reed, hall)  [fewest needless trips and lowest cost]
+
+        Installed today:
+          miss      needless trip   cost  design
+          1 in 185  1 in 100       25.00  reed  [above the limit, not recommended; defeated by reed, magnet]
+
+        Steps within the limit:
+          miss        needless trip  extra  design
+          1 in 2,350  1 in 77.1      40.00  any(reed, hall)  [add hall; defeated by magnet]
+
+        Best tradeoffs within the limit:
+          miss        needless trip   cost  design
+          1 in 2,350  1 in 77.1      65.00  any(reed, hall)
+
+        Best tradeoffs above the limit, not recommended:
+          miss       needless trip   cost  design
+          1 in 185   1 in 333       40.00  hall
+          1 in 96.4  1 in 33,300    65.00  all(reed, hall)
+
+        """,
+    }
+  })
+}
+
+test "--one-in works with --steps, and each column is as wide as its text" with scenarios {
+  list = """
+    limit 1e-3
+    sensor a cost=25 stuck=0.0014 trip=0.002
+    sensor b cost=25 stuck=0.0014 trip=0.002
+    sensor c cost=25 stuck=0.0014 trip=0.002
+    """
+  with_tool(() => {
+    expect run_command("--one-in --steps -", input: list) == CommandResult {
+      stdout: """
+        18 distinct designs from 3 sensors, 15 unbeaten on both odds.
+        The limit for missed openings is 0.001 (1 in 1,000).
+        Odds are shown as 1 in N, to 3 figures.
+
+        Recommended:
+          miss          needless trip   cost  design
+          1 in 170,000  1 in 83,400    75.00  majority(a, b, c)  [fewest needless trips]
+          1 in 510,000  1 in 250       50.00  any(a, b)  [lowest cost]
+
+        Steps within the limit:
+          miss          needless trip  extra  design
+          1 in 510,000  1 in 250       50.00  any(a, b)  [add a, b]
+          1 in 170,000  1 in 83,400    75.00  majority(a, b, c)  [add a, b, c]
+
+        Best tradeoffs within the limit:
+          miss              needless trip   cost  design
+          1 in 364,000,000  1 in 167       75.00  any(a, b, c)
+          1 in 510,000      1 in 250       50.00  any(a, b)  [and 2 with the same odds]
+          1 in 255,000      1 in 499       75.00  any(a, all(b, c))  [and 2 with the same odds]
+          1 in 170,000      1 in 83,400    75.00  majority(a, b, c)
+
+        Best tradeoffs above the limit, not recommended:
+          miss      needless trip      cost  design
+          1 in 713  1 in 125,000      75.00  all(a, any(b, c))  [and 2 with the same odds]
+          1 in 357  1 in 250,000      50.00  all(a, b)  [and 2 with the same odds]
+          1 in 238  1 in 125,000,000  75.00  all(a, b, c)
+
+        """,
+    }
+  })
+}
+
+test "--one-in works with --all, and keeps the code 1" with scenarios {
+  list = """
+    limit 3e-7
+    sensor reed cost=25 stuck=0.004 trip=0.01
+    sensor latch cost=120 stuck=0.005 trip=0.003
+    """
+  with_tool(() => {
+    expect run_command("- --all --one-in", input: list) == CommandResult {
+      exit_code: 1,
+      stdout: """
+        4 distinct designs from 2 sensors, 4 unbeaten on both odds.
+        The limit for missed openings is 0.0000003 (1 in 3,330,000).
+        Odds are shown as 1 in N, to 3 figures.
+
+        Nothing is recommended: every design is above the limit.
+
+        Best tradeoffs above the limit, not recommended:
+          miss         needless trip    cost  design
+          1 in 50,000  1 in 77.1      145.00  any(reed, latch)
+          1 in 250     1 in 100        25.00  reed
+          1 in 200     1 in 333       120.00  latch
+          1 in 111     1 in 33,300    145.00  all(reed, latch)
+
+        """,
+    }
+  })
+}
+
+test "with --one-in, odds of 0 stay 0, and a limit of 0 gets no brackets" with scenarios {
+  list = """
+    limit 0
+    sensor beam cost=310 stuck=0 trip=0.4
+    sensor dummy cost=0 stuck=1 trip=0
+    installed beam
+    """
+  with_tool(() => {
+    expect run_command("- --one-in", input: list) == CommandResult {
+      stdout: """
+        4 distinct designs from 2 sensors, 4 unbeaten on both odds.
+        The limit for missed openings is 0.
+        Odds are shown as 1 in N, to 3 figures.
+
+        Recommended:
+          miss  needless trip    cost  design
+          0     1 in 2.5       310.00  beam  [fewest needless trips and lowest cost]
+
+        Installed today:
+          miss  needless trip    cost  design
+          0     1 in 2.5       310.00  beam  [within the limit]
+
+        Steps within the limit:
+          miss  needless trip  extra  design
+          0     1 in 2.5        0.00  beam  [keep as installed]
+
+        Best tradeoffs within the limit:
+          miss  needless trip    cost  design
+          0     1 in 2.5       310.00  beam  [and 1 with the same odds]
+
+        Best tradeoffs above the limit, not recommended:
+          miss    needless trip  cost  design
+          1 in 1  0              0.00  dummy  [and 1 with the same odds]
+
+        """,
+    }
+  })
+}
+
+test "a large N is written out in full" with scenarios {
+  list = """
+    limit 1
+    sensor gate cost=1200 stuck=3e-25 trip=0.75
+    """
+  with_tool(() => {
+    expect run_command("- --one-in", input: list) == CommandResult {
+      stdout: """
+        1 distinct design from 1 sensor, 1 unbeaten on both odds.
+        The limit for missed openings is 1 (1 in 1).
+        Odds are shown as 1 in N, to 3 figures.
+
+        Recommended:
+          miss                                    needless trip      cost  design
+          1 in 3,330,000,000,000,000,000,000,000  1 in 1.33      1,200.00  gate  [fewest needless trips and lowest cost]
+
+        Best tradeoffs within the limit:
+          miss                                    needless trip      cost  design
+          1 in 3,330,000,000,000,000,000,000,000  1 in 1.33      1,200.00  gate
+
+        """,
+    }
+  })
+}
+
+test "designs that read alike as 1 in N keep their own lines, order and side of the limit"
+    with scenarios {
+  list = """
+    limit 0.006
+    sensor above cost=1 stuck=0.0060001 trip=0.0015
+    sensor within cost=1 stuck=0.006 trip=0.0015001
+    installed above
+    """
+  with_tool(() => {
+    expect run_command(each("- --one-in", "- --one-in --ties"), input: list) == CommandResult {
+      exit_code: 4,
+      stdout: """
+        4 distinct designs from 2 sensors, 4 unbeaten on both odds.
+        The limit for missed openings is 0.006 (1 in 166).
+        Odds are shown as 1 in N, to 3 figures.
+
+        Recommended:
+          miss      needless trip  cost  design
+          1 in 166  1 in 666       1.00  within  [fewest needless trips and lowest cost]
+
+        Installed today:
+          miss      needless trip  cost  design
+          1 in 166  1 in 666       1.00  above  [above the limit, not recommended; defeated by above]
+
+        Steps within the limit:
+          miss      needless trip  extra  design
+          1 in 166  1 in 666        1.00  within  [add within; defeated by within]
+
+        Best tradeoffs within the limit:
+          miss         needless trip  cost  design
+          1 in 27,700  1 in 333       2.00  any(above, within)
+          1 in 166     1 in 666       1.00  within
+
+        Best tradeoffs above the limit, not recommended:
+          miss       needless trip  cost  design
+          1 in 166   1 in 666       1.00  above
+          1 in 83.5  1 in 444,000   2.00  all(above, within)
+
+        """,
+    }
+  })
+}
+
+test "--one-in with --exact is a mistake in the options, and --help lists it" with scenarios {
+  with_tool(() => {
+    expect run_command(each("door --one-in --exact", "--exact --all --one-in absent"))
+      == refusal("--one-in and --exact can't be given together (see --help)")
+    expect run_command("--help").stdout.contains("\n  --one-in  write the odds as \"1 in N\"\n")
+  })
+}
+
+test "1 in N isn't a chance in the list, even with --one-in" with scenarios {
+  list = each("limit 1 in 333\n{good_and_cheap}", "limit 1\nsensor a cost=1 trip=0 stuck=1 in 333")
+  with_tool(() => {
+    run = run_command("- --one-in", input: list)
+    expect run.exit_code == 2 and run.stdout == ""
+    expect run == run_command("-", input: list)
   })
 }

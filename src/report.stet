@@ -5,14 +5,17 @@ part proofs/report
 import big { Nat }
 import unicode
 import ./advice { Advice, is_within }
-import ./chance { Chance, Written, meaning }
+import ./chance { Chance, Written, meaning, one_in_figures }
 import ./comparison { Comparison }
 import ./steps
 import ./tradeoffs { Rated, is_safest_first, miss, trip }
 
 const figures = 6
 
-pub data Detail { lists_ties: Bool, lists_beaten: Bool, lists_steps: Bool, is_exact: Bool }
+pub data Detail { lists_ties: Bool, lists_beaten: Bool, lists_steps: Bool, notation: Notation }
+
+// How the odds are written.
+pub type Notation = rounded | exact | one_in
 
 type Report { comparison: read Comparison, names: List<Text>, detail: Detail }
 
@@ -91,13 +94,24 @@ fn Report.summary(self) -> Text {
   sensors = @names.size.with_noun("sensor", "sensors")
   designs = @comparison.ranked.size.with_noun("distinct design", "distinct designs")
   unbeaten = @comparison.is_beaten.count(is_beaten => not is_beaten)
-  precision: Text = if @detail.is_exact { "exact" } else { "rounded up to {figures} figures" }
+  precision: Text = match @detail.notation {
+    :rounded => "rounded up to {figures} figures"
+    :exact => "exact"
+    :one_in => "shown as 1 in N, to {one_in_figures} figures"
+  }
+
   """
     {designs} from {sensors}, {unbeaten.with_commas()} unbeaten on both odds.
-    The limit for missed openings is {@comparison.limit.stated.exact_text()}.
+    The limit for missed openings is {@limit_text()}.
     Odds are {precision}.
 
     """
+}
+
+fn Report.limit_text(self) -> Text {
+  limit = @comparison.limit.stated
+  if @detail.notation is not :one_in or limit.units.is_zero() { return limit.exact_text() }
+  "{limit.exact_text()} ({limit.one_in_text()})"
 }
 
 fn Report.tables(self) -> List<Table> {
@@ -301,7 +315,7 @@ fn Report.table_text(self, table: Table) -> Text {
 spec fn Report.reads_as(self, text: [u8], units: Nat) -> Bool {
   odds = Chance { units, places: @comparison.limit.places }
   written = meaning(text)
-  if @detail.is_exact or units.value() == 0 { return written.versus(odds) == 0 }
+  if @detail.notation is :exact or units.value() == 0 { return written.versus(odds) == 0 }
 
   100_000 <= written.units <= 999_999
     and written.versus(odds) >= 0
@@ -334,5 +348,9 @@ fn Report.odds_text(self, units: Nat) -> Text {
   claim @reads_as(result, units)
 
   odds = Chance { units, places: @comparison.limit.places }
-  if @detail.is_exact { odds.exact_text() } else { odds.rounded_text(figures) }
+  match @detail.notation {
+    :rounded => odds.rounded_text(figures)
+    :exact => odds.exact_text()
+    :one_in => odds.one_in_text()
+  }
 }
