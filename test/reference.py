@@ -106,6 +106,37 @@ def run(text, *flags):
     return code, summary.split("\n"), sections
 
 
+def one_in(odds):
+    """Writes odds as 1 in N, with the largest N of three figures that doesn't look safer."""
+    if odds == 0:
+        return "0"
+    step = Fraction(1, 100)
+    while 1000 * step * odds <= 1:
+        step *= 10
+    whole, hundredths = divmod(int(1 / odds // step * step * 100), 100)
+    return f"1 in {whole:,}" + f".{hundredths:02}".rstrip("0").rstrip(".")
+
+
+def check_one_in(text, *flags):
+    """Checks that --one-in gives the report of --exact, with only its figures rewritten."""
+    exact_code, (exact_summary, *exact_blocks) = run_for_blocks(text, "--exact", *flags)
+    code, (summary, *blocks) = run_for_blocks(text, "--one-in", *flags)
+    counts, limit_line, _ = exact_summary.split("\n")
+    limit = Fraction(limit_line.split()[-1].rstrip("."))
+    assert (code, len(blocks)) == (exact_code, len(exact_blocks)), text
+    assert summary.split("\n") == [
+        counts,
+        f"{limit_line[:-1]} ({one_in(limit)})." if limit else limit_line,
+        "Odds are shown as 1 in N, to 3 figures.",
+    ], text
+    for block, exact in zip(blocks, exact_blocks):
+        assert block.split("\n")[0] == exact.split("\n")[0], text
+        assert cells(block) == [
+            [one_in(Fraction(miss)), one_in(Fraction(trip)), *rest]
+            for miss, trip, *rest in cells(exact)
+        ], text
+
+
 def check(rng, count, shared_count, chances):
     def fault(sensors):
         sticks = rng.choice(chances)
@@ -177,6 +208,8 @@ def check(rng, count, shared_count, chances):
                 assert (cost, note) == (min(tied), others), text
                 listed.append(exact[:2])
     assert listed == sorted(best), text
+
+    check_one_in(text, "--all")
 
 
 def random_formula(rng, names):
@@ -271,6 +304,8 @@ def check_wiring(rng, count, chances):
     code = 0 if today in allowed else 4 if allowed else 1
     for flags in [[], ["--all"], ["--ties", "--steps"]]:
         expect(f"{bare}installed {written}\n", flags, code, tables)
+    check_one_in(f"{bare}installed {written}\n")
+    check_one_in(bare, "--ties", "--steps")
 
 
 rng = random.Random(1)

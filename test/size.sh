@@ -18,6 +18,9 @@ echo "every design, exactly, took $(( $(date +%s) - start )) s"
 grep -q '^19,291 distinct designs from 6 sensors' report.txt
 [ "$(grep -c '^  0.*[^]]$' report.txt)" = 19291 ]
 
+"$PROGRAM" room.txt --all --one-in > report.txt
+[ "$(grep -c '^  1 in [0-9,.]*  *1 in .*[^]]$' report.txt)" = 19291 ]
+
 # Wiring that needs every sensor to work is above the limit, and each of the 69 faults defeats it.
 { cat room.txt; echo 'installed all(s5, all(s4, majority(s3, s2)), s1, s0)'; } > wired.txt
 code=0
