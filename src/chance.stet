@@ -128,9 +128,38 @@ pub fn Chance.rounded_text(self, figures: Size) -> Text {
 // The significant figures of the N in "1 in N".
 pub const one_in_figures = 3
 
+// What a person takes the N in a text such as "1 in 33,300" to mean.
+pub spec fn n_in(text: [u8]) -> Written? {
+  number = try text.strip_prefix("1 in ")
+  meaning(number.filter(byte => byte != ','))
+}
+
+// Says whether a text is "0" for no chance at all, and otherwise gives one divided by the chance,
+// rounded down in its third figure.
+pub spec fn Chance.reads_as_one_in(self, text: [u8]) -> Bool {
+  if @units.value() == 0 { return text == "0" }
+
+  n = n_in(text) else return false
+  0 <= n.places <= 2
+    and is_rounded_down(n.units * power(10, 2 - n.places), power(10, @places + 2), @units.value())
+}
+
+// Says whether `number` is dividend / divisor, with just its first three figures kept.
+pub spec fn is_rounded_down(number: Int, dividend: Int, divisor: Int) -> Bool {
+  if number < 100 { return false }
+
+  step = power(10, decimal(number).size - 3)
+  number % step == 0 and number * divisor <= dividend < (number + step) * divisor
+}
+
 // Returns a text such as "1 in 33,300" or "1 in 2.5", or else "0". A larger N is a smaller chance,
 // so N is rounded down, and a design never looks better than it is.
 pub fn Chance.one_in_text(self) -> Text {
+  claim @reads_as_one_in(result)
+
+  // The chance that's printed, 1 / N, is never below the true one.
+  claim if n_in(result) is some(n) { n.units * @units.value() <= power(10, n.places + @places) }
+
   // N is at least 1, so two decimal places hold all of its figures.
   decimals = one_in_figures - 1
   division = ten_to_the(@places + decimals).div_rem(@units) else return "0"
@@ -138,6 +167,12 @@ pub fn Chance.one_in_text(self) -> Text {
   rounded = digits[..one_in_figures].pad_end(digits.size, '0')
   point = rounded.size - decimals
   fraction = without_trailing_zeros(rounded[point..])
+  proof {
+    zeros_round_down(power(10, @places + 2), @units.value(), rounded)
+    trailing_zeros_can_go(rounded, point, fraction)
+    commas_can_go(rounded[..point], fraction)
+  }
+
   "1 in {with_point(rounded[..point].with_commas(), fraction)}"
 }
 

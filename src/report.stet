@@ -167,6 +167,12 @@ fn Report.tables(self) -> List<Table> {
   tables
 }
 
+// The way that odds are written has no say in the tables, or in their designs, order and notes.
+pub proof fn notation_is_ignored(report: Report, notation: Notation) {
+  spec rewritten = Report { ..report, detail: Detail { ..report.detail, notation } }
+  claim rewritten.tables() == report.tables()
+}
+
 fn Report.recommended(self, advice: Advice) -> List<Line> {
   proved require @comparison.advice == advice
   claim any line in result { line.at == advice.quietest }
@@ -311,9 +317,12 @@ fn Report.table_text(self, table: Table) -> Text {
   "{table.title}:\n{unicode.format_table([headings] + rows, [:left, :left, :left, :right])}"
 }
 
-// Says whether a text reads as these odds: exactly, or else rounded up in its sixth figure.
+// Says whether a text reads as these odds: as 1 in N, exactly, or else rounded up in its sixth
+// figure.
 spec fn Report.reads_as(self, text: [u8], units: Nat) -> Bool {
   odds = Chance { units, places: @comparison.limit.places }
+  if @detail.notation is :one_in { return odds.reads_as_one_in(text) }
+
   written = meaning(text)
   if @detail.notation is :exact or units.value() == 0 { return written.versus(odds) == 0 }
 

@@ -158,3 +158,39 @@ proof fn rounding_is_tight(chance: Chance, figures: Int, digits: [u8], kept: Int
   kept_is_ceiling(digits, figures, kept)
   carry_drops_a_zero(kept, figures)
 }
+
+// `rounded` is the quotient's digits, with zeros in place of all but the first three.
+proof fn zeros_round_down(dividend: Int, divisor: Int, rounded: [u8]) {
+  require dividend >= 0, divisor > 0
+
+  spec digits = decimal(dividend / divisor)
+
+  require digits.size >= 3, rounded == digits[..3].pad_end(digits.size, '0')
+
+  claim are_digits(rounded) and rounded.size == digits.size and rounded[0] != '0'
+  claim is_rounded_down(value_of_digits(rounded, 10), dividend, divisor)
+
+  zeros = repeated_byte('0', digits.size - 3)
+  digits_are_chars(digits[..3])
+  prove rounded == digits[..3] + zeros
+  decimal_back(dividend / divisor)
+  digits_join(digits[..3], digits[3..])
+  digits_join(digits[..3], zeros)
+  only_zeros_are_zero(zeros)
+  digits_are_bounded(digits[..3])
+  digits_are_bounded(digits[3..])
+  one_decimal(rounded)
+}
+
+proof fn commas_can_go(whole: [u8], fraction: [u8]) {
+  require are_digits(whole), are_digits(fraction), whole.size > 0, whole[0] != '0'
+
+  spec grouped = decimal_with_commas(value_of_digits(whole, 10))
+  claim whole == decimal(value_of_digits(whole, 10))
+  claim pointed(grouped, fraction).filter(byte => byte != ',') == pointed(whole, fraction)
+
+  one_decimal(whole)
+  decimal_without_commas(value_of_digits(whole, 10))
+  filter_all(['.'] + fraction, byte => byte != ',')
+  filter_join(grouped, ['.'] + fraction, byte => byte != ',')
+}
