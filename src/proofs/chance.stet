@@ -68,7 +68,6 @@ proof fn exponent_is_found(figures: [u8], exponent: Int) {
   claim meaning(text).places == figures.size - 1 - exponent
 
   point_is_found(figures[..1], figures[1..], -exponent)
-  prove not mantissa.has('e')
 }
 
 proof fn digits_are_bounded(digits: [u8]) {
@@ -189,8 +188,6 @@ proof fn commas_can_go(whole: [u8], fraction: [u8]) {
   claim whole == decimal(value_of_digits(whole, 10))
   claim pointed(grouped, fraction).filter(byte => byte != ',') == pointed(whole, fraction)
 
-  one_decimal(whole)
   decimal_without_commas(value_of_digits(whole, 10))
   filter_all(['.'] + fraction, byte => byte != ',')
-  filter_join(grouped, ['.'] + fraction, byte => byte != ',')
 }
