@@ -72,6 +72,11 @@ Best tradeoffs above the limit, not recommended:
 | `--all` | Lists every design, even those that are beaten. |
 | `--steps` | Shows what each sum of money buys, even if the list has no `installed` line. |
 | `--exact` | Prints every digit of the odds. Designs are always compared exactly. |
+| `--one-in` | Writes the odds as `1 in N`, and adds the limit in that form. It can't be given with `--exact`. |
+
+With `--one-in`, N is one divided by the exact odds, to three figures: 0.03 is `1 in 33.3`, and
+0.00003 is `1 in 33,300`. It's rounded down, so that no design looks safer than it is: 0.006 is
+`1 in 166`. Odds of 0 are still `0`. A chance in the list can't be written this way.
 
 Give `-` as the file to read standard input. The exit code is 0 if a design is recommended, 1 if
 none is within the limit, 2 for a mistake in the list or the options, and 3 if output was lost. It's
@@ -155,8 +160,10 @@ of Stet's own libraries, and don't say that a run finishes.
 - **The weak points.** A line in those two tables ends by naming the faults that defeat its design,
   if there are any. For a design that shuts off when every sensor says "open", those are just the
   faults that could make it miss in a room that had no other fault.
-- **The numbers.** The odds on a line are that design's own. They're exact with `--exact`, and are
-  otherwise rounded up to six figures, by less than one in the last.
+- **The numbers.** The odds on a line are that design's own. They're exact with `--exact`. With
+  `--one-in`, N is rounded down to three figures, and otherwise the odds are rounded up to six, in
+  both cases by less than one in the last. How they're written has no say in the tables, or in their
+  designs, order and notes.
 - **The exit code.** With 0, 1 or 4, the report on the room that was read has been printed in full.
   The code is 1 just if nothing was picked, and otherwise it's 4 just if today's wiring is above the
   limit. The exception is `--help`, which exits with 0 too. The code is 3 just if writing the output
@@ -176,6 +183,8 @@ them, on the same sensors.
   and that each chance and cost goes to the right sensor and field. That includes the faults' names
   and order, and that the wiring that's read is the formula that you wrote.
 - Passing the options on to the report, laying the tables out, and joining them into one text.
+- Where the commas go in `1 in N`, that no zeros trail its point, and that `--one-in` is refused
+  with `--exact`.
 - The report's opening lines, the order of a table's lines, and a line's formula, printed cost and
   count of designs with the same odds.
 - The notes `add`, `rewire only` and `misses more than today`, and that `defeated by` is left out if
