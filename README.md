@@ -131,64 +131,62 @@ NOTES.md lists the choices that were made where the spec is silent.
 
 ## How far it's checked
 
-The proofs start from the room as it was read, and from the list of designs with what each one does.
-They end at the lines chosen for each table, and the odds written on them. They rely on the claims
-of Stet's own libraries, and don't say that a run finishes.
+The proofs cover the middle of the job: from the room as it was read, to what each line of each
+table should say. Reading your list, building the designs and printing the tables are mostly just
+tested, as set out below. The proofs rely on the claims of Stet's own libraries, and don't say that
+a run finishes.
 
 **Proved,** for every room:
 - **The odds.** Each design's two odds are exactly what comes of going through every combination of
-  faults, shared ones included. The chances of all that the sensors might say add up to 1, with the
-  door open and with it shut. No sensor is ever counted as both stuck and falsely tripped.
-- **The ranking.** Each design in the list is ranked once, with its own odds and cost. It's marked
+  faults, shared ones included. No chance is lost or counted twice, and no sensor is ever counted as
+  both stuck and falsely tripped.
+- **The ranking.** Each design is ranked once, safest first, with its own odds and cost. It's marked
   as beaten just when another is better on one of the odds and no worse on the other.
-- **The limit.** A design whose exact odds of a miss are above your limit is never picked, and
-  something is picked whenever any design is within it.
-- **The picks.** No design within the limit trips less than the one pick, or costs less than the
-  other, and ties go as NOTES.md says. Nothing beats the first, and only a dearer design can beat
-  the second.
-- **The tables.** "Recommended" has just the two picks, which may be one design, and their labels
-  are true. Every tradeoff and beaten design is on the side of the limit that its title says, and is
-  beaten or unbeaten as it says. Every unbeaten design has a line among the tradeoffs, or else one
-  with the same odds that costs no more stands for it. With `--ties` each has its own, and with
-  `--all` so does each beaten design.
-- **Today's wiring.** Its line has a design that does just what the wiring that was read does, with
-  the same odds. The line says truly whether those are within your limit.
+- **The limit.** A design whose exact odds of a miss are above your limit is never recommended.
+  Something is recommended whenever any design is within it.
+- **The recommendations.** Of the designs within the limit, "Recommended" has just the one that
+  trips least and the one that costs least, each with a true label. They may be the same design, and
+  ties go as NOTES.md says. Nothing beats the first, and only a dearer design can beat the second.
+- **The tradeoffs.** Each table's title is true of its designs: within or above the limit, and
+  beaten or not. Every unbeaten design has a line, unless one with the same odds that costs no more
+  stands for it. With `--ties` each has its own, and with `--all` so does each beaten design.
+- **Today's wiring.** Its line has a design that does just what your wiring does, with the same
+  odds. The line says truly whether those are within your limit.
 - **The steps.** No step is above your limit. If a design within the limit fits a sum of money, so
-  does a step that trips no more. Each step is the best for its extra cost, with the last ties going
-  by the ranking, and costs more and trips less than the one before. Each has a line, which says
-  `keep as installed` just if it's today's wiring.
-- **The weak points.** A line in those two tables ends by naming the faults that defeat its design,
-  if there are any. For a design that shuts off when every sensor says "open", those are just the
-  faults that could make it miss in a room that had no other fault.
-- **The numbers.** The odds on a line are that design's own. They're exact with `--exact`. With
-  `--one-in`, N is rounded down to three figures, and otherwise the odds are rounded up to six, in
-  both cases by less than one in the last. How they're written has no say in the tables, or in their
-  designs, order and notes.
-- **The exit code.** With 0, 1 or 4, the report on the room that was read has been printed in full.
-  The code is 1 just if nothing was picked, and otherwise it's 4 just if today's wiring is above the
-  limit. The exception is `--help`, which exits with 0 too. The code is 3 just if writing the output
-  failed.
+  does a step that trips no more. Each step is the best for its extra cost, and costs more and trips
+  less than the one before. Each has a line.
+- **The weak points.** The notes on today's wiring and on each step name just the faults that defeat
+  it, if there are any.
+- **The numbers.** The odds on a line are that design's own, and never look safer than they are.
+  They're rounded up to six figures, or exact with `--exact`. With `--one-in`, N is rounded down to
+  three. The error is less than one in the last figure. How the odds are written has no say in
+  the tables, or in their designs, order and notes.
+- **The exit code.** It's 3 just if writing the output failed. Apart from `--help`, a code of 0, 1
+  or 4 means that the list was read, and none of the report's text was lost. Of those, it's 1 if
+  nothing is recommended, or else 4 if today's wiring is above the limit, or else 0.
 
-Two steps of reading the list are proved too. The one that reads a chance gives just the number that
-was written, if it accepts it. The one that checks a fault's two chances refuses them just when they
-add up to more than 1. That the rest of the reader heeds their answers is only tested.
+Two steps of reading the list are proved too. A chance that's accepted is read as just the number
+that was written. A fault's two chances are found too large just when they add up to more than 1.
+That the rest of the reader heeds those two answers is only tested.
 
-**Tested on every design of up to six sensors,** and not proved: none is missing from the list, no
-two are logically identical, each names a sensor only once, and each does what its printed formula
-says and reads back from it. Any formula that could be installed is logically identical to one of
-them, on the same sensors.
+**Tested on every design of up to six sensors,** and not proved: no arrangement is missing, no two
+are logically identical, each names a sensor only once, and each does what its printed formula says
+and reads back from it. Any formula that could be installed is logically identical to one of them,
+on the same sensors.
 
 **Only tested, on examples and generated rooms:**
 - Reading the list: that a good one is accepted and a mistake is refused, that no line is dropped,
   and that each chance and cost goes to the right sensor and field. That includes the faults' names
   and order, and that the wiring that's read is the formula that you wrote.
-- Passing the options on to the report, laying the tables out, and joining them into one text.
-- Where the commas go in `1 in N`, that no zeros trail its point, and that `--one-in` is refused
-  with `--exact`.
-- The report's opening lines, the order of a table's lines, and a line's formula, printed cost and
-  count of designs with the same odds.
-- The notes `add`, `rewire only` and `misses more than today`, and that `defeated by` is left out if
-  no fault defeats the design.
+- The options: that each one reaches the report, that an `installed` line turns the steps on, and
+  that `--one-in` is refused with `--exact`.
+- Printing the tables: that every table, line and note above gets onto the page, in order, with each
+  figure under the right heading.
+- The report's opening lines, which give the limit, and the line that says nothing is recommended.
+- A line's formula, printed cost and count of designs with the same odds.
+- The notes `keep as installed`, `add`, `rewire only` and `misses more than today`, and that
+  `defeated by` is left out if no fault defeats the design.
+- Where the commas go in `1 in N`, and that no zeros trail its point.
 
 test/reference.py checks the built program's reports against a separate model that lists every
 combination of faults, and test/size.sh runs it on six sensors with 63 shared faults.
