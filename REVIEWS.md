@@ -1,5 +1,62 @@
 # Reviews
 
+## 2027-01-09, a second review, at d7f7770
+**One minor bug was found,** in how names are matched. No wrong figure, pick or exit code was found
+for a list as it was read.
+
+### The bug: case tells two Turkish names apart
+NOTES.md says "Case doesn't tell two names apart". That fails for names with `ı` or `İ`, such as
+`kapı` (door), whose capitals are `KAPI`.
+
+```
+limit 1e-3
+sensor kapı cost=25 stuck=0.01 trip=0.002
+sensor KAPI cost=25 stuck=0.01 trip=0.002
+```
+
+- **The right answer** is code 2 and `line 3: the name KAPI is already taken`, as for `door` and
+  `DOOR`.
+- **The program** exits with 0, and recommends `any(kapı, KAPI)` at a miss of 1.00000e-4. The one
+  real switch misses at 0.01, ten times the limit. `ipek` and `İPEK` count as two as well.
+- It also refuses a good list. With `installed KAPI` as line 3, or a shared fault with
+  `sensors=KAPI`, it exits with 2 and `no sensor above this line is named KAPI`. It should print the
+  report, as it does for `door` and `installed DOOR`.
+
+It's minor because the unsafe answer needs such a name to be listed twice.
+
+### What was tried
+This looked where the review below didn't, on the release build. The findings were then repeated on
+tmp/main.
+
+- The shorter reports, without `--all`: 1,000 generated rooms against a new exact model, with and
+  without `--ties`. The counts, the line that stands for a tie, the picks, the steps, every note and
+  the exit code matched. About 400 rooms had a limit that was exactly some design's odds.
+- The same rooms with their lines reordered, with a fault that never happens, and with `--one-in`.
+  No figure or note changed that shouldn't. Each pick and the first steps, pasted back as
+  `installed`, passed with the same odds and spelling.
+- 60,000 lists with one to three random typos, against a separate reader. The two agreed on which
+  were mistakes, and on what the other 2,234 meant.
+- Case and accents in several scripts, numbers as spreadsheets write them, each control character
+  and space inside a comment, joined files, and odd file names.
+- Slow non-blocking pipes, a terminal, a read error partway, signals while reading and writing, a
+  file size limit, and a full or closed standard error. No cut-off run exited with 0, 1 or 4.
+- Long numbers: 63 shared faults at 1e-99, chances of 2,000 digits and a limit of 10,000. Each took
+  under a second, or at most 15 s and 870 MB with `--all`. README.md's times for 1,000 faults hold.
+
+### For the owner to decide
+1. **The report doesn't say that the votes and wiring are taken never to fail.** Only README.md
+   does, and a committee may see just the report. examples/six.txt recommends a design at
+   1.93098e-5. Add one relay that sticks at 1e-4, as a `shared` fault on all six sensors, and no
+   design is within the limit. README.md doesn't mention that a relay can be listed that way.
+2. **Joining two files can lose a fault in a comment.** Under `limit 1e-3`, list `reed` and `hall`
+   with `stuck=0.01`, and end the file with `# new` and no line end. Join it by `cat` to a file that
+   begins `shared magnet sensors=reed,hall stuck=0.01 trip=0`. `any(reed, hall)` is recommended at
+   1.00000e-4, though the magnet makes that 1.00990e-2. As in point 2 of the review below, a count
+   of the shared faults in the report would show it.
+3. **A spreadsheet's zero is refused.** `1.00E-03` is read, but `0.00E+00` from the same column
+   "isn't a chance from 0 to 1". That's safe, but NOTES.md doesn't say that a chance's exponent
+   needs a minus sign.
+
 ## 2027-01-09, at 9907ae5
 **No bug was found.**
 
