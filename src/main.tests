@@ -707,3 +707,22 @@ test "1 in N isn't a chance in the list, even with --one-in" with scenarios {
     expect run == run_command("-", input: list)
   })
 }
+
+const badly_joined = """
+  limit 1e-3
+  sensor reed cost=25 stuck=0.01 trip=0.002
+  sensor hall cost=40 stuck=0.01 trip=0.002
+  # newshared magnet sensors=reed,hall stuck=0.01 trip=0
+
+  """
+
+test "a shared fault that's lost in a comment shows in the first line's count" with scenarios {
+  with_tool(() => {
+    expect run_command("-", input: badly_joined).stdout.lines()[0]
+      == "4 distinct designs from 2 sensors and 0 shared faults, 4 unbeaten on both odds."
+
+    whole = badly_joined.replace("# new", "# new\n")
+    expect run_command("-", input: whole).stdout.lines()[0]
+      == "4 distinct designs from 2 sensors and 1 shared fault, 4 unbeaten on both odds."
+  })
+}
