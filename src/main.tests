@@ -1,5 +1,6 @@
 // These tests run the real main on a simulated machine.
 import server/scenarios { CommandResult, run_command, start_command, write_file }
+import ./chance { Chance }
 
 const good_and_cheap = """
   sensor good cost=1200 stuck=0.01 trip=0.01
@@ -724,5 +725,45 @@ test "a shared fault that's lost in a comment shows in the first line's count" w
     whole = badly_joined.replace("# new", "# new\n")
     expect run_command("-", input: whole).stdout.lines()[0]
       == "4 distinct designs from 2 sensors and 1 shared fault, 4 unbeaten on both odds."
+  })
+}
+
+type LossOfLine = kept | deleted | joined_to_comment
+type SharedLine { can_stick: Bool, loss: LossOfLine }
+type SharedLines = List<SharedLine> where it.size <= 12
+
+// Each fault that can stick halves the chance that the sensor works, so the odds show how many of
+// those went into them.
+test "whichever lines are lost, the report counts the shared faults that are in its odds" (
+  lines: SharedLines,
+  has_last_line_end: Bool,
+) with scenarios {
+  var list = "limit 1\nsensor a cost=1 stuck=0 trip=0\n", count = 0, works = 1_000_000_000_000
+  for at, line in lines {
+    if line.loss is :deleted { continue }
+    if line.loss is :joined_to_comment { list.add("# new") }
+    list.add("shared f{at} sensors=a stuck={if line.can_stick { "0.5" } else { "0" }} trip=0\n")
+    if line.loss is :kept {
+      count += 1
+      if line.can_stick { works /= 2 }
+    }
+  }
+
+  faults = if count == 1 { "fault" } else { "faults" }
+  miss = Chance.parse("{1_000_000_000_000 - works}e-12") else panic("that's a chance")
+  with_tool(() => {
+    input = if has_last_line_end { list[..] } else { list.trim_end() }
+    report = run_command("- --exact", input: input).stdout
+    expect report.contains("\n  {miss.exact_text()}  ")
+    expect report.lines()[0]
+      == "1 distinct design from 1 sensor and {count} shared {faults}, 1 unbeaten on both odds."
+  })
+}
+
+test "a large count of shared faults has commas" with scenarios {
+  lines = List.filled_by(1_000, at => "shared f{at} sensors=good stuck=0 trip=0\n")
+  with_tool(() => {
+    expect run_command("-", input: "limit 1\n{good_and_cheap}\n{lines.join("")}").stdout.lines()[0]
+      == "4 distinct designs from 2 sensors and 1,000 shared faults, 3 unbeaten on both odds."
   })
 }

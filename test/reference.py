@@ -168,7 +168,8 @@ def check(rng, count, shared_count, chances):
     unbeaten_count = sum(figures[:2] in best for figures in designs.values())
     plural = "s" if count > 1 else ""
     assert summary[0] == (
-        f"{len(designs):,} distinct design{plural} from {count} sensor{plural}, "
+        f"{len(designs):,} distinct design{plural} from {count} sensor{plural} "
+        f"and {len(shared):,} shared fault{'' if len(shared) == 1 else 's'}, "
         f"{unbeaten_count:,} unbeaten on both odds."
     ), text
     assert Fraction(summary[1].split()[-1].rstrip(".")) == limit, text

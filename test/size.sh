@@ -15,7 +15,7 @@ awk 'BEGIN {
 start=$(date +%s)
 "$PROGRAM" room.txt --all --exact > report.txt
 echo "every design, exactly, took $(( $(date +%s) - start )) s"
-grep -q '^19,291 distinct designs from 6 sensors' report.txt
+grep -q '^19,291 distinct designs from 6 sensors and 63 shared faults,' report.txt
 [ "$(grep -c '^  0.*[^]]$' report.txt)" = 19291 ]
 
 "$PROGRAM" room.txt --all --one-in > report.txt
