@@ -20,6 +20,7 @@
 11. No fault that alone defeats today's wiring or a step goes unnamed.
 12. `--one-in` changes only how figures are written. The same designs come in the same tables and
     order, with the same notes and exit code, even where two rows then read alike.
+13. The report counts just the shared faults that went into its odds.
 
 ## Other rules that a user would notice
 - A majority is more than half, so a tied vote isn't one. Votes of 2 of 4 and 3 of 6 aren't among
@@ -44,6 +45,6 @@
 - An exponent has one or two digits. A smaller chance can be written out in full.
 - A cost may have a plus sign or an exponent, as in `2e3`, if it comes to a whole number of cents.
 - A list is refused if its costs add up to more than 92,233,720,368,547,758.07.
-- A line ends with LF or CR LF. A comment that runs on past any other line break is refused, since
-  it could hide a sensor or a fault.
+- A line ends with LF or CR LF, though the last needs no line end. A comment that runs on past any
+  other line break is refused, since it could hide a sensor or a fault.
 - Only the first mistake in a list is reported. In a formula, that's the first from the left.

@@ -34,7 +34,7 @@ shared frame  sensors=reed,latch stuck=0    trip=1e-3
 and the report is:
 
 ```
-18 distinct designs from 3 sensors, 13 unbeaten on both odds.
+18 distinct designs from 3 sensors and 2 shared faults, 13 unbeaten on both odds.
 The limit for missed openings is 0.001.
 Odds are rounded up to 6 figures.
 
@@ -124,6 +124,12 @@ Steps within the limit:
 - Different lines' faults are taken to be independent. If one sticks a sensor and another would trip
   it, it's stuck. The votes and their wiring are taken to be free and never to fail.
 
+**Check the counts of sensors and shared faults** in the report's first line. A list that's been cut
+short or badly joined can pass for a whole one. If one file ends in a comment with no line end, for
+example, the next file's first line becomes part of that comment. Every `shared` line counts, even
+one whose chances are 0. The counts can't show a line that has only lost its end, such as the last
+digit of a chance.
+
 Exact odds get longer with every decimal place in the list. Six sensors with 100 shared faults take
 under a second. With 1,000 they take about a second and 150 MB, or ten seconds with `--all`.
 
@@ -182,7 +188,8 @@ on the same sensors.
   that `--one-in` is refused with `--exact`.
 - Printing the tables: that every table, line and note above gets onto the page, in order, with each
   figure under the right heading.
-- The report's opening lines, which give the limit, and the line that says nothing is recommended.
+- The report's opening lines, which give the counts and the limit, and the line that says nothing is
+  recommended.
 - A line's formula, printed cost and count of designs with the same odds.
 - The notes `keep as installed`, `add`, `rewire only` and `misses more than today`, and that
   `defeated by` is left out if no fault defeats the design.

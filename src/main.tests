@@ -20,7 +20,7 @@ test "the report recommends, and lists the tradeoffs on each side of the limit" 
   with_tool(() => {
     expect run_command("door") == CommandResult {
       stdout: """
-        4 distinct designs from 2 sensors, 3 unbeaten on both odds.
+        4 distinct designs from 2 sensors and 0 shared faults, 3 unbeaten on both odds.
         The limit for missed openings is 0.1.
         Odds are rounded up to 6 figures.
 
@@ -49,7 +49,7 @@ test "if nothing is within the limit, nothing is recommended" with scenarios {
       == CommandResult {
         exit_code: 1,
         stdout: """
-          1 distinct design from 1 sensor, 1 unbeaten on both odds.
+          1 distinct design from 1 sensor and 0 shared faults, 1 unbeaten on both odds.
           The limit for missed openings is 0.01.
           Odds are rounded up to 6 figures.
 
@@ -87,7 +87,7 @@ test "--all adds the beaten designs, and --exact prints every digit" with scenar
   with_tool(() => {
     expect run_command("- --all --exact", input: "limit 5%\n{good_and_cheap}") == CommandResult {
       stdout: """
-        4 distinct designs from 2 sensors, 3 unbeaten on both odds.
+        4 distinct designs from 2 sensors and 0 shared faults, 3 unbeaten on both odds.
         The limit for missed openings is 0.05.
         Odds are exact.
 
@@ -233,7 +233,7 @@ fn three_sensors(middle: Str = "", end: Str = "") -> Text {
 // Returns the report on that room, with `tables` just before the best tradeoffs.
 fn report_on_three(tables: Str) -> Text {
   """
-    18 distinct designs from 3 sensors, 13 unbeaten on both odds.
+    18 distinct designs from 3 sensors and 2 shared faults, 13 unbeaten on both odds.
     The limit for missed openings is 0.001.
     Odds are rounded up to 6 figures.
 
@@ -321,7 +321,7 @@ test "a step may need only rewiring, and --exact applies to both tables" with sc
     expect run_command("- --exact --all", input: list) == CommandResult {
       exit_code: 4,
       stdout: """
-        4 distinct designs from 2 sensors, 4 unbeaten on both odds.
+        4 distinct designs from 2 sensors and 1 shared fault, 4 unbeaten on both odds.
         The limit for missed openings is 0.001.
         Odds are exact.
 
@@ -359,7 +359,7 @@ test "if nothing is within the limit, today's wiring is rated but there are no s
     expect run_command("- --steps", input: list) == CommandResult {
       exit_code: 1,
       stdout: """
-        4 distinct designs from 2 sensors, 4 unbeaten on both odds.
+        4 distinct designs from 2 sensors and 1 shared fault, 4 unbeaten on both odds.
         The limit for missed openings is 0.0001.
         Odds are rounded up to 6 figures.
 
@@ -392,7 +392,7 @@ test "today's wiring wins a tie, and a fault that can't stick defeats nothing" w
   with_tool(() => {
     expect run_command("- --ties", input: list) == CommandResult {
       stdout: """
-        4 distinct designs from 2 sensors, 2 unbeaten on both odds.
+        4 distinct designs from 2 sensors and 1 shared fault, 2 unbeaten on both odds.
         The limit for missed openings is 0.01.
         Odds are rounded up to 6 figures.
 
@@ -455,7 +455,7 @@ test "--one-in writes both odds and the limit as 1 in N" with scenarios {
   with_tool(() => {
     expect run_command("- --one-in", input: list) == CommandResult {
       stdout: """
-        1 distinct design from 1 sensor, 1 unbeaten on both odds.
+        1 distinct design from 1 sensor and 0 shared faults, 1 unbeaten on both odds.
         The limit for missed openings is 0.01 (1 in 100).
         Odds are shown as 1 in N, to 3 figures.
 
@@ -485,7 +485,7 @@ test "--one-in applies to today's wiring and the steps, and keeps the code 4" wi
     expect run_command("room.txt --one-in") == CommandResult {
       exit_code: 4,
       stdout: """
-        4 distinct designs from 2 sensors, 3 unbeaten on both odds.
+        4 distinct designs from 2 sensors and 1 shared fault, 3 unbeaten on both odds.
         The limit for missed openings is 0.001 (1 in 1,000).
         Odds are shown as 1 in N, to 3 figures.
 
@@ -525,7 +525,7 @@ test "--one-in works with --steps, and each column is as wide as its text" with 
   with_tool(() => {
     expect run_command("--one-in --steps -", input: list) == CommandResult {
       stdout: """
-        18 distinct designs from 3 sensors, 15 unbeaten on both odds.
+        18 distinct designs from 3 sensors and 0 shared faults, 15 unbeaten on both odds.
         The limit for missed openings is 0.001 (1 in 1,000).
         Odds are shown as 1 in N, to 3 figures.
 
@@ -567,7 +567,7 @@ test "--one-in works with --all, and keeps the code 1" with scenarios {
     expect run_command("- --all --one-in", input: list) == CommandResult {
       exit_code: 1,
       stdout: """
-        4 distinct designs from 2 sensors, 4 unbeaten on both odds.
+        4 distinct designs from 2 sensors and 0 shared faults, 4 unbeaten on both odds.
         The limit for missed openings is 0.0000003 (1 in 3,330,000).
         Odds are shown as 1 in N, to 3 figures.
 
@@ -595,7 +595,7 @@ test "with --one-in, odds of 0 stay 0, and a limit of 0 gets no brackets" with s
   with_tool(() => {
     expect run_command("- --one-in", input: list) == CommandResult {
       stdout: """
-        4 distinct designs from 2 sensors, 4 unbeaten on both odds.
+        4 distinct designs from 2 sensors and 0 shared faults, 4 unbeaten on both odds.
         The limit for missed openings is 0.
         Odds are shown as 1 in N, to 3 figures.
 
@@ -632,7 +632,7 @@ test "a large N is written out in full" with scenarios {
   with_tool(() => {
     expect run_command("- --one-in", input: list) == CommandResult {
       stdout: """
-        1 distinct design from 1 sensor, 1 unbeaten on both odds.
+        1 distinct design from 1 sensor and 0 shared faults, 1 unbeaten on both odds.
         The limit for missed openings is 1 (1 in 1).
         Odds are shown as 1 in N, to 3 figures.
 
@@ -661,7 +661,7 @@ test "designs that read alike as 1 in N keep their own lines, order and side of 
     expect run_command(each("- --one-in", "- --one-in --ties"), input: list) == CommandResult {
       exit_code: 4,
       stdout: """
-        4 distinct designs from 2 sensors, 4 unbeaten on both odds.
+        4 distinct designs from 2 sensors and 0 shared faults, 4 unbeaten on both odds.
         The limit for missed openings is 0.006 (1 in 166).
         Odds are shown as 1 in N, to 3 figures.
 

@@ -92,6 +92,7 @@ pub fn write(comparison: Comparison, detail: Detail) -> Text {
 
 fn Report.summary(self) -> Text {
   sensors = @names.size.with_noun("sensor", "sensors")
+  shared = @comparison.room.shared_fault_count().with_noun("shared fault", "shared faults")
   designs = @comparison.ranked.size.with_noun("distinct design", "distinct designs")
   unbeaten = @comparison.is_beaten.count(is_beaten => not is_beaten)
   precision: Text = match @detail.notation {
@@ -101,7 +102,7 @@ fn Report.summary(self) -> Text {
   }
 
   """
-    {designs} from {sensors}, {unbeaten.with_commas()} unbeaten on both odds.
+    {designs} from {sensors} and {shared}, {unbeaten.with_commas()} unbeaten on both odds.
     The limit for missed openings is {@limit_text()}.
     Odds are {precision}.
 

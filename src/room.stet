@@ -22,6 +22,8 @@ pub type Sensors = List<Sensor> where it.size <= max_sensors
 // `installed` is today's wiring.
 pub data Room { sensors: Sensors, faults: List<Fault>, limit: Chance, installed: Design? }
 
+pub fn Room.shared_fault_count(self) -> Int { @faults.size - @sensors.size }
+
 pub type Problem =
   | not_utf8
   | break_in_comment
