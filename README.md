@@ -175,6 +175,9 @@ Two steps of reading the list are proved too. A chance that's accepted is read a
 that was written. A fault's two chances are found too large just when they add up to more than 1.
 That the rest of the reader heeds those two answers is only tested.
 
+It's also proved that the room has just as many shared faults as the list has `shared` lines.
+Splitting the list into lines, words and comments is only tested, and so is printing that count.
+
 **Tested on every design of up to six sensors,** and not proved: no arrangement is missing, no two
 are logically identical, each names a sensor only once, and each does what its printed formula says
 and reads back from it. Any formula that could be installed is logically identical to one of them,

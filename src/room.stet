@@ -105,9 +105,19 @@ type Draft {
   name_keys: Set<Text> = Set(),
 }
 
+spec fn is_shared_line(line: Str) -> Bool {
+  unicode.words(cut_comment(unicode.trim(line)).0).first() == "shared"
+}
+
 pub fn parse(text: Str) -> Room {
+  // Each `shared` line is counted once, whatever its chances, and no other line is.
+  spec lines = text.trim_prefix("\u{feff}").lines()
+  claim if succeeds { result.shared_fault_count() == lines.count(is_shared_line) }
+
   var draft = Draft {}
   for index, line in text.trim_prefix("\u{feff}").lines() {
+    invariant draft.faults.size - draft.sensors.size == lines[..index].count(is_shared_line)
+
     draft.add_line(words_before_comment(line)) catch problem {
       fail Mistake { line: index + 1, problem }
     }
