@@ -767,3 +767,18 @@ test "a large count of shared faults has commas" with scenarios {
       == "4 distinct designs from 2 sensors and 1,000 shared faults, 3 unbeaten on both odds."
   })
 }
+
+const wiring_line = "Votes and wiring are taken never to fail, unless listed as shared faults."
+
+test "the report says that wiring is taken to be perfect, and a listed relay counts"
+    with scenarios {
+  list = "limit 1e-4\n{two_sensors}"
+  with_tool(() => {
+    perfect = run_command("-", input: list)
+    expect perfect.exit_code == 0
+    expect perfect.stdout.lines()[3] == wiring_line
+
+    with_relay = "{list}\nshared relay sensors=reed,hall stuck=1e-4 trip=0"
+    expect run_command("-", input: with_relay).exit_code == 1
+  })
+}
