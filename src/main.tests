@@ -782,3 +782,20 @@ test "the report says that wiring is taken to be perfect, and a listed relay cou
     expect run_command("-", input: with_relay).exit_code == 1
   })
 }
+
+test "the line on wiring is fourth, under every option and for every verdict" with scenarios {
+  options = [
+    each("", " --exact", " --one-in"),
+    each("", " --ties"),
+    each("", " --all"),
+    each("", " --steps"),
+  ]
+  with_tool(() => {
+    for (limit, exit_code) in [("0.1", 0), ("0", 1), ("0.01", 4)] {
+      list = "limit {limit}\n{good_and_cheap}\ninstalled cheap"
+      run = run_command("-{options.join("")}", input: list)
+      expect run.exit_code == exit_code
+      expect run.stdout.cut_text("\n\n").0.lines()[3..] == [wiring_line]
+    }
+  })
+}

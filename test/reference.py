@@ -15,6 +15,7 @@ VOTES = {
     "all": lambda *inputs: all(inputs),
     "majority": lambda *inputs: 2 * sum(inputs) > len(inputs),
 }
+WIRING_LINE = "Votes and wiring are taken never to fail, unless listed as shared faults."
 READINGS = [
     frozenset(open_) for size in range(7) for open_ in itertools.combinations(NAMES, size)
 ]
@@ -89,6 +90,7 @@ def run_for_blocks(text, *flags):
         [os.environ["PROGRAM"], "-", *flags], input=text, capture_output=True, text=True
     )
     assert done.stderr == "", done.stderr
+    assert done.stdout.split("\n")[3:5] == [WIRING_LINE, ""], text
     return done.returncode, done.stdout.strip().split("\n\n")
 
 
@@ -121,13 +123,14 @@ def check_one_in(text, *flags):
     """Checks that --one-in gives the report of --exact, with only its figures rewritten."""
     exact_code, (exact_summary, *exact_blocks) = run_for_blocks(text, "--exact", *flags)
     code, (summary, *blocks) = run_for_blocks(text, "--one-in", *flags)
-    counts, limit_line, _ = exact_summary.split("\n")
+    counts, limit_line, _, _ = exact_summary.split("\n")
     limit = Fraction(limit_line.split()[-1].rstrip("."))
     assert (code, len(blocks)) == (exact_code, len(exact_blocks)), text
     assert summary.split("\n") == [
         counts,
         f"{limit_line[:-1]} ({one_in(limit)})." if limit else limit_line,
         "Odds are shown as 1 in N, to 3 figures.",
+        WIRING_LINE,
     ], text
     for block, exact in zip(blocks, exact_blocks):
         assert block.split("\n")[0] == exact.split("\n")[0], text
