@@ -37,6 +37,7 @@ and the report is:
 18 distinct designs from 3 sensors and 2 shared faults, 13 unbeaten on both odds.
 The limit for missed openings is 0.001.
 Odds are rounded up to 6 figures.
+Votes and wiring are taken never to fail, unless listed as shared faults.
 
 Recommended:
   miss        needless trip    cost  design
@@ -122,7 +123,10 @@ Steps within the limit:
   formula is a sensor's name, or `any`, `all` or `majority` of two or more formulas. It names a
   sensor only once, and comes after the sensors that it names.
 - Different lines' faults are taken to be independent. If one sticks a sensor and another would trip
-  it, it's stuck. The votes and their wiring are taken to be free and never to fail.
+  it, it's stuck.
+- The votes and their wiring are taken to be free, and never to fail unless you list them. List a
+  relay that every design depends on as a shared fault on all of the sensors. For the room above,
+  that's `shared relay sensors=reed,hall,latch stuck=1e-4 trip=0`.
 
 **Check the counts of sensors and shared faults** in the report's first line. A list that's been cut
 short or badly joined can pass for a whole one. If one file ends in a comment with no line end, for
@@ -191,8 +195,8 @@ on the same sensors.
   that `--one-in` is refused with `--exact`.
 - Printing the tables: that every table, line and note above gets onto the page, in order, with each
   figure under the right heading.
-- The report's opening lines, which give the counts and the limit, and the line that says nothing is
-  recommended.
+- The report's opening lines, which give the counts, the limit and what's assumed of the wiring, and
+  the line that says nothing is recommended.
 - A line's formula, printed cost and count of designs with the same odds.
 - The notes `keep as installed`, `add`, `rewire only` and `misses more than today`, and that
   `defeated by` is left out if no fault defeats the design.

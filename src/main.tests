@@ -23,6 +23,7 @@ test "the report recommends, and lists the tradeoffs on each side of the limit" 
         4 distinct designs from 2 sensors and 0 shared faults, 3 unbeaten on both odds.
         The limit for missed openings is 0.1.
         Odds are rounded up to 6 figures.
+        Votes and wiring are taken never to fail, unless listed as shared faults.
 
         Recommended:
           miss        needless trip      cost  design
@@ -52,6 +53,7 @@ test "if nothing is within the limit, nothing is recommended" with scenarios {
           1 distinct design from 1 sensor and 0 shared faults, 1 unbeaten on both odds.
           The limit for missed openings is 0.01.
           Odds are rounded up to 6 figures.
+          Votes and wiring are taken never to fail, unless listed as shared faults.
 
           Nothing is recommended: every design is above the limit.
 
@@ -90,6 +92,7 @@ test "--all adds the beaten designs, and --exact prints every digit" with scenar
         4 distinct designs from 2 sensors and 0 shared faults, 3 unbeaten on both odds.
         The limit for missed openings is 0.05.
         Odds are exact.
+        Votes and wiring are taken never to fail, unless listed as shared faults.
 
         Recommended:
           miss  needless trip      cost  design
@@ -236,6 +239,7 @@ fn report_on_three(tables: Str) -> Text {
     18 distinct designs from 3 sensors and 2 shared faults, 13 unbeaten on both odds.
     The limit for missed openings is 0.001.
     Odds are rounded up to 6 figures.
+    Votes and wiring are taken never to fail, unless listed as shared faults.
 
     Recommended:
       miss        needless trip    cost  design
@@ -324,6 +328,7 @@ test "a step may need only rewiring, and --exact applies to both tables" with sc
         4 distinct designs from 2 sensors and 1 shared fault, 4 unbeaten on both odds.
         The limit for missed openings is 0.001.
         Odds are exact.
+        Votes and wiring are taken never to fail, unless listed as shared faults.
 
         Recommended:
           miss         needless trip   cost  design
@@ -362,6 +367,7 @@ test "if nothing is within the limit, today's wiring is rated but there are no s
         4 distinct designs from 2 sensors and 1 shared fault, 4 unbeaten on both odds.
         The limit for missed openings is 0.0001.
         Odds are rounded up to 6 figures.
+        Votes and wiring are taken never to fail, unless listed as shared faults.
 
         Nothing is recommended: every design is above the limit.
 
@@ -395,6 +401,7 @@ test "today's wiring wins a tie, and a fault that can't stick defeats nothing" w
         4 distinct designs from 2 sensors and 1 shared fault, 2 unbeaten on both odds.
         The limit for missed openings is 0.01.
         Odds are rounded up to 6 figures.
+        Votes and wiring are taken never to fail, unless listed as shared faults.
 
         Recommended:
           miss        needless trip   cost  design
@@ -458,6 +465,7 @@ test "--one-in writes both odds and the limit as 1 in N" with scenarios {
         1 distinct design from 1 sensor and 0 shared faults, 1 unbeaten on both odds.
         The limit for missed openings is 0.01 (1 in 100).
         Odds are shown as 1 in N, to 3 figures.
+        Votes and wiring are taken never to fail, unless listed as shared faults.
 
         Recommended:
           miss      needless trip   cost  design
@@ -488,6 +496,7 @@ test "--one-in applies to today's wiring and the steps, and keeps the code 4" wi
         4 distinct designs from 2 sensors and 1 shared fault, 3 unbeaten on both odds.
         The limit for missed openings is 0.001 (1 in 1,000).
         Odds are shown as 1 in N, to 3 figures.
+        Votes and wiring are taken never to fail, unless listed as shared faults.
 
         Recommended:
           miss        needless trip   cost  design
@@ -528,6 +537,7 @@ test "--one-in works with --steps, and each column is as wide as its text" with 
         18 distinct designs from 3 sensors and 0 shared faults, 15 unbeaten on both odds.
         The limit for missed openings is 0.001 (1 in 1,000).
         Odds are shown as 1 in N, to 3 figures.
+        Votes and wiring are taken never to fail, unless listed as shared faults.
 
         Recommended:
           miss          needless trip   cost  design
@@ -570,6 +580,7 @@ test "--one-in works with --all, and keeps the code 1" with scenarios {
         4 distinct designs from 2 sensors and 0 shared faults, 4 unbeaten on both odds.
         The limit for missed openings is 0.0000003 (1 in 3,330,000).
         Odds are shown as 1 in N, to 3 figures.
+        Votes and wiring are taken never to fail, unless listed as shared faults.
 
         Nothing is recommended: every design is above the limit.
 
@@ -598,6 +609,7 @@ test "with --one-in, odds of 0 stay 0, and a limit of 0 gets no brackets" with s
         4 distinct designs from 2 sensors and 0 shared faults, 4 unbeaten on both odds.
         The limit for missed openings is 0.
         Odds are shown as 1 in N, to 3 figures.
+        Votes and wiring are taken never to fail, unless listed as shared faults.
 
         Recommended:
           miss  needless trip    cost  design
@@ -635,6 +647,7 @@ test "a large N is written out in full" with scenarios {
         1 distinct design from 1 sensor and 0 shared faults, 1 unbeaten on both odds.
         The limit for missed openings is 1 (1 in 1).
         Odds are shown as 1 in N, to 3 figures.
+        Votes and wiring are taken never to fail, unless listed as shared faults.
 
         Recommended:
           miss                                    needless trip      cost  design
@@ -664,6 +677,7 @@ test "designs that read alike as 1 in N keep their own lines, order and side of 
         4 distinct designs from 2 sensors and 0 shared faults, 4 unbeaten on both odds.
         The limit for missed openings is 0.006 (1 in 166).
         Odds are shown as 1 in N, to 3 figures.
+        Votes and wiring are taken never to fail, unless listed as shared faults.
 
         Recommended:
           miss      needless trip  cost  design
@@ -719,8 +733,28 @@ const badly_joined = """
 
 test "a shared fault that's lost in a comment shows in the first line's count" with scenarios {
   with_tool(() => {
-    expect run_command("-", input: badly_joined).stdout.lines()[0]
-      == "4 distinct designs from 2 sensors and 0 shared faults, 4 unbeaten on both odds."
+    expect run_command("-", input: badly_joined) == CommandResult {
+      stdout: """
+        4 distinct designs from 2 sensors and 0 shared faults, 4 unbeaten on both odds.
+        The limit for missed openings is 0.001.
+        Odds are rounded up to 6 figures.
+        Votes and wiring are taken never to fail, unless listed as shared faults.
+
+        Recommended:
+          miss        needless trip   cost  design
+          1.00000e-4  3.99600e-3     65.00  any(reed, hall)  [fewest needless trips and lowest cost]
+
+        Best tradeoffs within the limit:
+          miss        needless trip   cost  design
+          1.00000e-4  3.99600e-3     65.00  any(reed, hall)
+
+        Best tradeoffs above the limit, not recommended:
+          miss        needless trip   cost  design
+          1.00000e-2  2.00000e-3     25.00  reed  [and 1 with the same odds]
+          1.99000e-2  4.00000e-6     65.00  all(reed, hall)
+
+        """,
+    }
 
     whole = badly_joined.replace("# new", "# new\n")
     expect run_command("-", input: whole).stdout.lines()[0]

@@ -105,6 +105,7 @@ fn Report.summary(self) -> Text {
     {designs} from {sensors} and {shared}, {unbeaten.with_commas()} unbeaten on both odds.
     The limit for missed openings is {@limit_text()}.
     Odds are {precision}.
+    Votes and wiring are taken never to fail, unless listed as shared faults.
 
     """
 }
