@@ -833,3 +833,64 @@ test "the line on wiring is fourth, under every option and for every verdict" wi
     }
   })
 }
+
+test "a Turkish name that's listed again in capitals is already taken" with scenarios {
+  rates = "stuck=0.01 trip=0.002"
+  with_tool(() => {
+    expect run_command(
+      "-",
+      input: "limit 1e-3\nsensor kapı cost=25 {rates}\nsensor KAPI cost=25 {rates}\n",
+    ) == refusal("-: line 3: the name KAPI is already taken")
+
+    for name in ["İPEK", "I\u{307}PEK"] {
+      list =
+        "limit 0.1\nsensor ipek cost=25 {rates}\nshared {name} sensors=ipek stuck=0.01 trip=0\n"
+      expect run_command("-", input: list)
+        == refusal("-: line 3: the name \"{name}\" is already taken")
+    }
+  })
+}
+
+test "a Turkish name is found in either case, and spelt as on its own line" with scenarios {
+  list = """
+    limit 0.005
+    sensor kapı cost=25 stuck=0.01 trip=0.002
+    sensor İPEK cost=40 stuck=0.02 trip=0.001
+    shared mıknatıs sensors=KAPI,ipek stuck=0.001 trip=0
+    installed KAPI
+    """
+  with_tool(() => {
+    expect run_command("-", input: list) == CommandResult {
+      exit_code: 4,
+      stdout: """
+        4 distinct designs from 2 sensors and 1 shared fault, 4 unbeaten on both odds.
+        The limit for missed openings is 0.005.
+        Odds are rounded up to 6 figures.
+        Votes and wiring are taken never to fail, unless listed as shared faults.
+
+        Recommended:
+          miss        needless trip   cost  design
+          1.19980e-3  2.99501e-3     65.00  any(kapı, İPEK)  [fewest needless trips and lowest cost]
+
+        Installed today:
+          miss        needless trip   cost  design
+          1.09900e-2  1.99800e-3     25.00  kapı  [above the limit, not recommended; defeated by kapı, mıknatıs]
+
+        Steps within the limit:
+          miss        needless trip  extra  design
+          1.19980e-3  2.99501e-3     40.00  any(kapı, İPEK)  [add İPEK; defeated by mıknatıs]
+
+        Best tradeoffs within the limit:
+          miss        needless trip   cost  design
+          1.19980e-3  2.99501e-3     65.00  any(kapı, İPEK)
+
+        Best tradeoffs above the limit, not recommended:
+          miss        needless trip   cost  design
+          1.09900e-2  1.99800e-3     25.00  kapı
+          2.09800e-2  9.99000e-4     40.00  İPEK
+          3.07702e-2  1.99800e-6     65.00  all(kapı, İPEK)
+
+        """,
+    }
+  })
+}
