@@ -39,6 +39,16 @@ fn problem_with(line: Str) -> Problem? {
   none
 }
 
+// The same, with another good line before it.
+fn problem_after(earlier: Str, line: Str) -> Problem? {
+  _ = parse("limit 0.1\nsensor a cost=1 stuck=0 trip=0\n{earlier}\n{line}") catch mistake {
+    expect mistake.line == 4
+    return mistake.problem
+  }
+
+  none
+}
+
 test "a mistake in a sensor is refused" {
   expect problem_with("sensor b cost=1 stuck=0.5 trip=0.5") is none
   expect problem_with("sensor b cost=1 stuck=0.5 trip=0.51") == :chances_above_one
@@ -64,17 +74,73 @@ test "a sensor can't be listed twice by way of a character that doesn't show" {
   expect problem_with("sensor a\u{fe0f} cost=1 stuck=0 trip=0") == :invisible_in_name('\u{fe0f}')
 }
 
+fn every_char() -> List<Char> {
+  List.filled_by(0x110000, code => Char.of(u32(code))).filter_map(char => char)
+}
+
 test "no name can hold any of the characters that Unicode calls invisible" {
-  invisible = List
-    .filled_by(0x110000, code => Char.of(u32(code)))
-    .filter_map(char => char)
-    .filter(unicode.is_default_ignorable)
+  invisible = every_char().filter(unicode.is_default_ignorable)
   expect invisible.size > 4_000
 
   for char in invisible {
     for name in ["{char}", "{char}b", "b{char}c", "b{char}"] {
       expect problem_with("sensor {name} cost=1 stuck=0 trip=0") is not none
       expect problem_with("shared {name} sensors=a stuck=0 trip=0") is not none
+    }
+  }
+}
+
+// Checks that two names are one, or else two, in each place where a list matches names.
+fn expect_match(first: Str, second: Str, is_same: Bool) {
+  sensor = "sensor {first} cost=1 stuck=0 trip=0"
+  shared = "shared {first} sensors=a stuck=0 trip=0"
+  taken: Problem? = if is_same { Problem.repeated_name(second) } else { none }
+  unknown: Problem? = if is_same { none } else { Problem.unknown_sensor(second) }
+  for earlier in [sensor, shared] {
+    for later in ["sensor {second} cost=1", "shared {second} sensors=a"] {
+      expect (first, problem_after(earlier, "{later} stuck=0 trip=0")) == (first, taken)
+    }
+  }
+
+  for later in ["shared s sensors={second} stuck=0 trip=0", "installed {second}"] {
+    expect (first, problem_after(sensor, later)) == (first, unknown)
+  }
+}
+
+test "a name is the same in capitals as in small letters, for every letter that has both" {
+  cased = every_char().filter(char => unicode.is_upper(char) or unicode.is_lower(char))
+  expect cased.size > 4_000
+
+  for char in cased.filter(is_name_char) {
+    name = "x{char}"
+    for recased in [unicode.upper(name), unicode.lower(name), "X{unicode.title_char(char)}"] {
+      expect_match(name, recased, true)
+    }
+  }
+}
+
+// The ways to type each of several different letters. An accent below and the dot above can be
+// typed in either order, but a dot that's on top of another accent isn't the dot of the i.
+const letters: List<List<Text>> = [
+  ["i", "I", "ı", "İ", "I\u{307}", "i\u{307}", "ı\u{307}", "İ\u{307}"],
+  ["í", "Í", "ı\u{301}", "İ\u{301}", "I\u{307}\u{301}"],
+  ["ị", "Ị", "ı\u{323}", "İ\u{323}", "I\u{307}\u{323}", "I\u{323}\u{307}"],
+  ["į", "Į", "İ\u{328}", "į\u{307}"],
+  ["í\u{307}", "Í\u{307}"],
+  ["ï", "Ï"],
+  ["z", "Z"],
+  ["ż", "Ż", "Z\u{307}"],
+]
+
+test "two names are one just if their letters are, however each i is typed" {
+  (before, after) = each(("x", ""), ("", "x"), ("İ", "ı"))
+  for letter, spellings in letters {
+    for other_letter, other_spellings in letters {
+      for first in spellings {
+        for second in other_spellings {
+          expect_match("{before}{first}{after}", "{before}{second}{after}", letter == other_letter)
+        }
+      }
     }
   }
 }
