@@ -21,6 +21,7 @@
 12. `--one-in` changes only how figures are written. The same designs come in the same tables and
     order, with the same notes and exit code, even where two rows then read alike.
 13. The report counts just the shared faults that went into its odds.
+14. A name means the same sensor or fault in capitals as in small letters.
 
 ## Other rules that a user would notice
 - A majority is more than half, so a tied vote isn't one. Votes of 2 of 4 and 3 of 6 aren't among
@@ -37,9 +38,11 @@
 - If several designs within the limit trip least, the one that misses least is recommended, and then
   the cheapest. If several cost least, it's the one that misses least, and then trips least. After
   that, fewer sensors win.
-- A name is made of letters, accents, digits, `-` and `_`, and has no invisible characters. Case
-  doesn't tell two names apart, and sensors and shared faults can't share one. Names that only
-  look alike, such as a Latin "a" and a Cyrillic "а", are two names.
+- A name is made of letters, accents, digits, `-` and `_`, and has no invisible characters. Sensors
+  and shared faults can't share one. Names that only look alike, such as a Latin "a" and a Cyrillic
+  "а", are two names.
+- Accents tell two names apart, but a combining dot that's directly on an `i`, `I`, `ı` or `İ` is
+  part of that letter.
 - In the `installed` formula, a word that's followed by `(` is a vote, and any other is a sensor.
   Votes are written in lower case, like the list's other keywords, so `ANY(a, b)` is refused.
 - An exponent has one or two digits. A smaller chance can be written out in full.

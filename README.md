@@ -114,6 +114,9 @@ Steps within the limit:
 ## Writing the list
 
 - A chance is written as `0.002`, `2e-3` or `0.2%`. A cost has up to two decimals.
+- A name is the same in capitals as in small letters, and the report spells it as its own line does.
+  A list doesn't say what language it's in, so `i`, `I`, `ı` and `İ` are all one letter. That makes
+  `kir` and `kır` one name.
 - A comment begins with `#`, at the start of a line or after a space.
 - `stuck` is the chance that a sensor says "shut" whatever the door does, and `trip` the chance that
   it says "open". Every field is required, and a line's two chances add up to at most 1.
@@ -191,6 +194,7 @@ on the same sensors.
 - Reading the list: that a good one is accepted and a mistake is refused, that no line is dropped,
   and that each chance and cost goes to the right sensor and field. That includes the faults' names
   and order, and that the wiring that's read is the formula that you wrote.
+- Matching names: that case doesn't tell two apart, which is tried on every letter that has a case.
 - The options: that each one reaches the report, that an `installed` line turns the steps on, and
   that `--one-in` is refused with `--exact`.
 - Printing the tables: that every table, line and note above gets onto the page, in order, with each

@@ -194,8 +194,8 @@ fn Draft.add_shared_fault(edit self, words: [Str]) {
 
 // Returns the named sensor, and adds it to those that its line has mentioned so far.
 fn Draft.mention_sensor(self, name: Str, edit mentioned: SensorSet) -> SensorIndex {
-  key = unicode.name_key(name)
-  index = @sensors.find_where(sensor => unicode.name_key(sensor.name) == key)
+  key = name_key(name)
+  index = @sensors.find_where(sensor => name_key(sensor.name) == key)
     else fail Problem.unknown_sensor(name)
   if designs.is_member(index, mentioned) { fail Problem.repeated_sensor(name) }
   mentioned |= designs.only(index)
@@ -257,9 +257,30 @@ fn Draft.take_name(edit self, words: [Str]) -> Text {
   }
 
   if not name.chars.all(is_name_char) { fail Problem.bad_name(name) }
-  if not @name_keys.add(unicode.name_key(name)) { fail Problem.repeated_name(name) }
+  if not @name_keys.add(name_key(name)) { fail Problem.repeated_name(name) }
   name
 }
+
+const dot_above = '\u{307}'
+
+// Two names are one if they have the same key. A list doesn't say whether it's in Turkish, where
+// the capital of i is İ and that of ı is I, so all four are one letter.
+fn name_key(name: Str) -> Text {
+  var key = "", is_on_i = false
+
+  // Here İ has become an i and a dot, though an accent below would come between the two.
+  for char in unicode.nfd(unicode.name_key(name)).chars {
+    if is_on_i and char == dot_above { continue }
+
+    key.push_char(if char == 'ı' { 'i' } else { char })
+    is_on_i = (char is 'i' | 'ı') or (is_on_i and goes_before_dot(char))
+  }
+
+  key
+}
+
+// Says whether this is an accent that Unicode puts before a dot above, whichever was typed first.
+fn goes_before_dot(char: Char) -> Bool { unicode.nfd("{dot_above}{char}") == "{char}{dot_above}" }
 
 fn is_name_char(char: Char) -> Bool {
   is_accent = unicode.category(char) is :nonspacing_mark | :spacing_mark
