@@ -894,3 +894,39 @@ test "a Turkish name is found in either case, and spelt as on its own line" with
     }
   })
 }
+
+test "a spreadsheet's 0 and 1 are chances" with scenarios {
+  list = """
+    limit 1e0
+    sensor reed cost=2.50E+01 stuck=1.00E-02 trip=0.00E+00
+    sensor cafe\u{301} cost=0 stuck=1.00E+00 trip=0e0
+    shared spare sensors=reed stuck=0.00E+00 trip=0e+0
+    """
+  with_tool(() => {
+    expect run_command("- --exact", input: list) == CommandResult {
+      stdout: """
+        4 distinct designs from 2 sensors and 1 shared fault, 2 unbeaten on both odds.
+        The limit for missed openings is 1.
+        Odds are exact.
+        Votes and wiring are taken never to fail, unless listed as shared faults.
+
+        Recommended:
+          miss  needless trip   cost  design
+          0.01  0              25.00  reed  [fewest needless trips]
+          1     0               0.00  cafe\u{301}  [lowest cost, but a dearer design beats it]
+
+        Best tradeoffs within the limit:
+          miss  needless trip   cost  design
+          0.01  0              25.00  reed  [and 1 with the same odds]
+
+        """,
+    }
+  })
+}
+
+test "an exponent that has lost its minus sign is refused" with scenarios {
+  with_tool(() => {
+    expect run_command("-", input: "limit 0.01e1\nsensor reed cost=25 stuck=0.01 trip=0.00E+00\n")
+      == refusal("-: line 1: \"0.01e1\" isn't a chance from 0 to 1, such as 0.002, 2e-3 or 0.2%")
+  })
+}
