@@ -22,6 +22,41 @@ test "anything else is refused" {
   expect Chance.parse("1.000000000000000000000000000001") is none
 }
 
+test "an exponent is read just if it has one or two digits, and is 0 or has a minus sign" {
+  (letter, sign) = (each("e", "E"), each("", "+", "-", "+-", "-+", "++", "--"))
+  for exponent in 0..=100 {
+    for width in 1..=3 {
+      digits = exponent.zero_pad(width)
+      is_good = digits.size <= 2 and (sign == "-" or (exponent == 0 and (sign is "" | "+")))
+
+      // This is small enough to be a chance whichever way its point moves.
+      text = "0.{"0".repeat(100)}7{letter}{sign}{digits}"
+      expected: Text? = if is_good { "0.{"0".repeat(100 + exponent)}7" } else { none }
+      expect (text, Chance.parse(text).map(chance => chance.exact_text())) == (text, expected)
+      expect Chance.parse("{text}%") is none
+      expect Chance.parse("0%{letter}{sign}{digits}") is none
+    }
+  }
+
+  expect Chance.parse("0{letter}{sign}") is none
+}
+
+test "every number in a spreadsheet's scientific format is read, if it's from 0 to 1" {
+  for exponent in -99..=2 {
+    for hundredths in [0, 100, 101, 250, 999] {
+      mantissa = "{hundredths / 100}.{(hundredths % 100).zero_pad(2)}"
+      text = "{mantissa}E{if exponent < 0 { "-" } else { "+" }}{exponent.abs().zero_pad(2)}"
+      expected: Chance? = if exponent < 0 or (exponent == 0 and hundredths <= 100) {
+        Chance { units: Nat.from_u64(u64(hundredths)), places: 2 - exponent }
+      } else {
+        none
+      }
+
+      expect (text, Chance.parse(text)) == (text, expected)
+    }
+  }
+}
+
 test "no digit is lost, however many there are" {
   text = "0.{"123456789".repeat(1_000)}"
   expect known(text).exact_text() == text
