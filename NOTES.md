@@ -22,6 +22,7 @@
     order, with the same notes and exit code, even where two rows then read alike.
 13. The report counts just the shared faults that went into its odds.
 14. A name means the same sensor or fault in capitals as in small letters.
+15. A chance that's accepted is read as just the number that I wrote.
 
 ## Other rules that a user would notice
 - A majority is more than half, so a tied vote isn't one. Votes of 2 of 4 and 3 of 6 aren't among

@@ -113,7 +113,10 @@ Steps within the limit:
 
 ## Writing the list
 
-- A chance is written as `0.002`, `2e-3` or `0.2%`. A cost has up to two decimals.
+- A chance is written as `0.002`, `2e-3` or `0.2%`. An exponent needs a minus sign unless it's `0`
+  or `00`, so a spreadsheet's `0.00E+00` is read, and `0.01e1` is refused. A percentage has no
+  exponent.
+- A cost has up to two decimals.
 - A name is the same in capitals as in small letters, and the report spells it as its own line does.
   A list doesn't say what language it's in, so `i`, `I`, `ı` and `İ` are all one letter. That makes
   `kir` and `kır` one name.

@@ -45,11 +45,14 @@ pub fn ten_to_the(exponent: Size) -> Nat {
 }
 
 // Splits "2.5e-4" into "2.5" and 4, and "3%" into "3" and 2. An exponent has one or two digits, so
-// that a short text can't ask for an enormous number.
+// that a short text can't ask for an enormous number. Unless it's 0 it needs a minus sign, so that
+// a slip such as "0.01e1" can't pass for a chance.
 fn split_scale(text: Str) -> (Str, Size)? {
   if text.strip_suffix("%") is some(number) { return (number, 2) }
 
   at = text.find('e') else text.find('E') else return (text, 0)
+  if text[at + 1..] is "0" | "00" | "+0" | "+00" { return (text[..at], 0) }
+
   exponent = try text[at + 1..].strip_prefix("-")
   if exponent.size > 2 { return none }
   (text[..at], try exponent.parse_digits(10))
