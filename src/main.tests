@@ -930,3 +930,15 @@ test "an exponent that has lost its minus sign is refused" with scenarios {
       == refusal("-: line 1: \"0.01e1\" isn't a chance from 0 to 1, such as 0.002, 2e-3 or 0.2%")
   })
 }
+
+test "a name that's only an accent gets a message with its line, and no report" with scenarios {
+  list = """
+    limit 0.1
+    sensor reed cost=25 stuck=0.01 trip=0.002
+    shared \u{301} sensors=reed stuck=0.01 trip=0
+    """
+  with_tool(() => {
+    expect run_command("-", input: list)
+      == refusal("-: line 3: a name can't begin with the accent U+0301")
+  })
+}
