@@ -90,6 +90,30 @@ test "no name can hold any of the characters that Unicode calls invisible" {
   }
 }
 
+test "no name begins with an accent of any script, though one can follow" {
+  accents = every_char()
+    .filter(char => unicode.category(char).label is "Mn" | "Mc")
+    .filter(char => not unicode.is_default_ignorable(char))
+  expect accents.size > 2_000
+
+  for accent in accents {
+    for name in ["{accent}", "{accent}b", "{accent}{accent}"] {
+      expect problem_with("sensor {name} cost=1 stuck=0 trip=0") is not none
+      expect problem_with("shared {name} sensors=a stuck=0 trip=0") is not none
+
+      // The capital of one accent, U+0345, is a letter, which could name a sensor.
+      sensor = "sensor \u{399}{name[accent.utf8_size()..]} cost=1 stuck=0 trip=0"
+      expect problem_after(sensor, "shared s sensors={name} stuck=0 trip=0") is not none
+      expect problem_after(sensor, "installed {name}") is not none
+    }
+
+    for name in ["b{accent}", "b{accent}{accent}c", "2{accent}"] {
+      expect problem_with("sensor {name} cost=1 stuck=0 trip=0") is none
+      expect problem_with("shared {name} sensors=a stuck=0 trip=0") is none
+    }
+  }
+}
+
 // Checks that two names are one, or else two, in each place where a list matches names.
 fn expect_match(first: Str, second: Str, is_same: Bool) {
   sensor = "sensor {first} cost=1 stuck=0 trip=0"
