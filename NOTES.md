@@ -42,6 +42,8 @@
 - A name is made of letters, accents, digits, `-` and `_`, and has no invisible characters. Sensors
   and shared faults can't share one. Names that only look alike, such as a Latin "a" and a Cyrillic
   "а", are two names.
+- An accent is a combining mark of any script, such as U+0301 or a Hindi vowel sign. A name can
+  begin with an accented letter, such as `é`, but not with the mark itself.
 - Accents tell two names apart, but a combining dot that's directly on an `i`, `I`, `ı` or `İ` is
   part of that letter.
 - In the `installed` formula, a word that's followed by `(` is a vote, and any other is a sensor.

@@ -119,7 +119,7 @@ Steps within the limit:
 - A cost has up to two decimals.
 - A name is the same in capitals as in small letters, and the report spells it as its own line does.
   A list doesn't say what language it's in, so `i`, `I`, `ı` and `İ` are all one letter. That makes
-  `kir` and `kır` one name.
+  `kir` and `kır` one name. A name can't begin with an accent.
 - A comment begins with `#`, at the start of a line or after a space.
 - `stuck` is the chance that a sensor says "shut" whatever the door does, and `trip` the chance that
   it says "open". Every field is required, and a line's two chances add up to at most 1.

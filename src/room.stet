@@ -30,6 +30,7 @@ pub type Problem =
   | unknown_line(Text)
   | bad_name(Text)
   | invisible_in_name(Char)
+  | leading_accent(Char)
   | repeated_name(Text)
   | unknown_field(Text)
   | repeated_field(Text)
@@ -61,6 +62,7 @@ fn Problem.message(self) -> LogLine {
     :unknown_line(word) => "a line begins with limit, sensor, shared or installed, not {word}"
     :bad_name(word) => "expected a name made of letters, digits, - and _, but found {word}"
     :invisible_in_name(char) => "a name can't have the invisible character U+{Int(char).hex(4)}"
+    :leading_accent(char) => "a name can't begin with the accent U+{Int(char).hex(4)}"
     :repeated_name(name) => "the name {name} is already taken"
     :unknown_field(word) => "{word} isn't one of this line's fields, which are written FIELD=VALUE"
     :repeated_field(field) => "the field {field} is given twice"
@@ -194,6 +196,7 @@ fn Draft.add_shared_fault(edit self, words: [Str]) {
 
 // Returns the named sensor, and adds it to those that its line has mentioned so far.
 fn Draft.mention_sensor(self, name: Str, edit mentioned: SensorSet) -> SensorIndex {
+  refuse_leading_accent(name)
   key = name_key(name)
   index = @sensors.find_where(sensor => name_key(sensor.name) == key)
     else fail Problem.unknown_sensor(name)
@@ -257,8 +260,14 @@ fn Draft.take_name(edit self, words: [Str]) -> Text {
   }
 
   if not name.chars.all(is_name_char) { fail Problem.bad_name(name) }
+  refuse_leading_accent(name)
   if not @name_keys.add(name_key(name)) { fail Problem.repeated_name(name) }
   name
+}
+
+// With nothing to sit on, an accent can hardly be seen.
+fn refuse_leading_accent(name: Str) {
+  if name.chars.first() is some(char) and is_accent(char) { fail Problem.leading_accent(char) }
 }
 
 const dot_above = '\u{307}'
@@ -283,9 +292,10 @@ fn name_key(name: Str) -> Text {
 fn goes_before_dot(char: Char) -> Bool { unicode.nfd("{dot_above}{char}") == "{char}{dot_above}" }
 
 fn is_name_char(char: Char) -> Bool {
-  is_accent = unicode.category(char) is :nonspacing_mark | :spacing_mark
-  unicode.is_letter(char) or is_accent or unicode.is_digit(char) or char is '-' | '_'
+  unicode.is_letter(char) or is_accent(char) or unicode.is_digit(char) or char is '-' | '_'
 }
+
+fn is_accent(char: Char) -> Bool { unicode.category(char) is :nonspacing_mark | :spacing_mark }
 
 // A line's FIELD=VALUE words. No field has a default, so a forgotten chance can't pass for 0.
 type Fields { values: Map<Text, Text> }
