@@ -1,9 +1,11 @@
 # Notes
 
 ## Open questions
-1. **Which way is the N of `1 in N` rounded?** The ticket doesn't say. It's rounded down, since a
-   larger N looks safer, which rule 2 forbids. So 0.006 is `1 in 166`, where a calculator's 166.67
-   would round to 167. The report's third line is as the ticket words it, and doesn't say "down".
+1. **Is a name the same if its capitals drop an accent?** Greek is usually written that way, so
+   `πόρτα` becomes `ΠΟΡΤΑ`, and French sometimes is. Only the dot of an `i` has been ruled on, so
+   other accents still count: `πόρτα` matches `ΠΌΡΤΑ`, but `ΠΟΡΤΑ` is another name. One switch
+   that's listed both ways counts as two. Ignoring accents would stop that, but would also make
+   `côte` and `côté` one name.
 
 ## Rules that must always hold
 1. A design above my limit for missed openings is never recommended, whatever it saves.

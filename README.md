@@ -77,7 +77,8 @@ Best tradeoffs above the limit, not recommended:
 
 With `--one-in`, N is one divided by the exact odds, to three figures: 0.03 is `1 in 33.3`, and
 0.00003 is `1 in 33,300`. It's rounded down, so that no design looks safer than it is: 0.006 is
-`1 in 166`. Odds of 0 are still `0`. A chance in the list can't be written this way.
+`1 in 166`. The limit's N is rounded down too. Odds of 0 are still `0`. A chance in the list can't
+be written this way.
 
 Give `-` as the file to read standard input. The exit code is 0 if a design is recommended, 1 if
 none is within the limit, 2 for a mistake in the list or the options, and 3 if output was lost. It's

@@ -464,7 +464,7 @@ test "--one-in writes both odds and the limit as 1 in N" with scenarios {
       stdout: """
         1 distinct design from 1 sensor and 0 shared faults, 1 unbeaten on both odds.
         The limit for missed openings is 0.01 (1 in 100).
-        Odds are shown as 1 in N, to 3 figures.
+        Odds are shown as 1 in N, with N rounded down to 3 figures.
         Votes and wiring are taken never to fail, unless listed as shared faults.
 
         Recommended:
@@ -495,7 +495,7 @@ test "--one-in applies to today's wiring and the steps, and keeps the code 4" wi
       stdout: """
         4 distinct designs from 2 sensors and 1 shared fault, 3 unbeaten on both odds.
         The limit for missed openings is 0.001 (1 in 1,000).
-        Odds are shown as 1 in N, to 3 figures.
+        Odds are shown as 1 in N, with N rounded down to 3 figures.
         Votes and wiring are taken never to fail, unless listed as shared faults.
 
         Recommended:
@@ -536,7 +536,7 @@ test "--one-in works with --steps, and each column is as wide as its text" with 
       stdout: """
         18 distinct designs from 3 sensors and 0 shared faults, 15 unbeaten on both odds.
         The limit for missed openings is 0.001 (1 in 1,000).
-        Odds are shown as 1 in N, to 3 figures.
+        Odds are shown as 1 in N, with N rounded down to 3 figures.
         Votes and wiring are taken never to fail, unless listed as shared faults.
 
         Recommended:
@@ -579,7 +579,7 @@ test "--one-in works with --all, and keeps the code 1" with scenarios {
       stdout: """
         4 distinct designs from 2 sensors and 0 shared faults, 4 unbeaten on both odds.
         The limit for missed openings is 0.0000003 (1 in 3,330,000).
-        Odds are shown as 1 in N, to 3 figures.
+        Odds are shown as 1 in N, with N rounded down to 3 figures.
         Votes and wiring are taken never to fail, unless listed as shared faults.
 
         Nothing is recommended: every design is above the limit.
@@ -608,7 +608,7 @@ test "with --one-in, odds of 0 stay 0, and a limit of 0 gets no brackets" with s
       stdout: """
         4 distinct designs from 2 sensors and 0 shared faults, 4 unbeaten on both odds.
         The limit for missed openings is 0.
-        Odds are shown as 1 in N, to 3 figures.
+        Odds are shown as 1 in N, with N rounded down to 3 figures.
         Votes and wiring are taken never to fail, unless listed as shared faults.
 
         Recommended:
@@ -646,7 +646,7 @@ test "a large N is written out in full" with scenarios {
       stdout: """
         1 distinct design from 1 sensor and 0 shared faults, 1 unbeaten on both odds.
         The limit for missed openings is 1 (1 in 1).
-        Odds are shown as 1 in N, to 3 figures.
+        Odds are shown as 1 in N, with N rounded down to 3 figures.
         Votes and wiring are taken never to fail, unless listed as shared faults.
 
         Recommended:
@@ -676,7 +676,7 @@ test "designs that read alike as 1 in N keep their own lines, order and side of 
       stdout: """
         4 distinct designs from 2 sensors and 0 shared faults, 4 unbeaten on both odds.
         The limit for missed openings is 0.006 (1 in 166).
-        Odds are shown as 1 in N, to 3 figures.
+        Odds are shown as 1 in N, with N rounded down to 3 figures.
         Votes and wiring are taken never to fail, unless listed as shared faults.
 
         Recommended:
@@ -940,5 +940,33 @@ test "a name that's only an accent gets a message with its line, and no report" 
   with_tool(() => {
     expect run_command("-", input: list)
       == refusal("-: line 3: a name can't begin with the accent U+0301")
+  })
+}
+
+test "--one-in says that N is rounded down, and a fault that never happens still counts"
+    with scenarios {
+  list = """
+    limit 0.006
+    sensor reed cost=25 stuck=0.006 trip=0.002
+    shared relay sensors=reed stuck=1e-4 trip=0
+    shared spare sensors=reed stuck=0 trip=0
+    """
+  with_tool(() => {
+    expect run_command("- --one-in", input: list) == CommandResult {
+      exit_code: 1,
+      stdout: """
+        1 distinct design from 1 sensor and 2 shared faults, 1 unbeaten on both odds.
+        The limit for missed openings is 0.006 (1 in 166).
+        Odds are shown as 1 in N, with N rounded down to 3 figures.
+        Votes and wiring are taken never to fail, unless listed as shared faults.
+
+        Nothing is recommended: every design is above the limit.
+
+        Best tradeoffs above the limit, not recommended:
+          miss      needless trip   cost  design
+          1 in 163  1 in 500       25.00  reed
+
+        """,
+    }
   })
 }

@@ -98,7 +98,7 @@ fn Report.summary(self) -> Text {
   precision: Text = match @detail.notation {
     :rounded => "rounded up to {figures} figures"
     :exact => "exact"
-    :one_in => "shown as 1 in N, to {one_in_figures} figures"
+    :one_in => "shown as 1 in N, with N rounded down to {one_in_figures} figures"
   }
 
   """

@@ -129,7 +129,7 @@ def check_one_in(text, *flags):
     assert summary.split("\n") == [
         counts,
         f"{limit_line[:-1]} ({one_in(limit)})." if limit else limit_line,
-        "Odds are shown as 1 in N, to 3 figures.",
+        "Odds are shown as 1 in N, with N rounded down to 3 figures.",
         WIRING_LINE,
     ], text
     for block, exact in zip(blocks, exact_blocks):
