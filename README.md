@@ -121,6 +121,8 @@ Steps within the limit:
 - A name is the same in capitals as in small letters, and the report spells it as its own line does.
   A list doesn't say what language it's in, so `i`, `I`, `ı` and `İ` are all one letter. That makes
   `kir` and `kır` one name. A name can't begin with an accent.
+- Accents tell names apart, even where capitals usually drop them. So `πόρτα` and `ΠΟΡΤΑ` are two
+  names, and one switch that's listed both ways counts as two.
 - A comment begins with `#`, at the start of a line or after a space.
 - `stuck` is the chance that a sensor says "shut" whatever the door does, and `trip` the chance that
   it says "open". Every field is required, and a line's two chances add up to at most 1.
