@@ -1,20 +1,11 @@
-import ./odds { Readings }
-import ./room
+import ./fixtures { compare, formula_at, good_and_cheap }
 
 // Returns the recommended design that trips least, and then the one that costs least.
 fn advice_for(limit: Str, sensors: Str) -> Text? {
-  listed = room.parse("limit {limit}\n{sensors}")
-  names = listed.sensors.map(sensor => sensor.name)
-  readings = Readings.of(listed.faults)
-  ranked = tradeoffs.rank(listed, readings)
-  advice = try recommend(ranked, Limit(listed.limit, readings.places))
-  [advice.quietest, advice.cheapest].map(at => ranked[at].design.describe(names)).join("; ")
+  compared = compare(limit, sensors)
+  advice = try compared.advice
+  "{formula_at(advice.quietest, compared)}; {formula_at(advice.cheapest, compared)}"
 }
-
-const good_and_cheap = """
-  sensor good cost=1000 stuck=0.01 trip=0.01
-  sensor cheap cost=1 stuck=0.1 trip=0.1
-  """
 
 test "a tighter limit rules out quieter and cheaper designs" {
   expect advice_for("1", good_and_cheap) == "all(good, cheap); cheap"

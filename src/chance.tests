@@ -1,4 +1,4 @@
-fn known(text: Str) -> Chance { Chance.parse(text) else panic("that's a chance") }
+import ./fixtures { known }
 
 test "a chance is a decimal, with an exponent or a percent sign if you like" {
   text = each("0.00025", ".00025", "0.000250", "2.5e-4", "25E-05", "0.025%")

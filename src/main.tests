@@ -1,11 +1,6 @@
 // These tests run the real main on a simulated machine.
 import server/scenarios { CommandResult, run_command, start_command, write_file }
-import ./chance { Chance }
-
-const good_and_cheap = """
-  sensor good cost=1200 stuck=0.01 trip=0.01
-  sensor cheap cost=1.50 stuck=0.1 trip=0.1
-  """
+import ./fixtures { good_and_cheap, known }
 
 fn with_tool(scene: fn()) {
   files: [(Str, [u8])] = [
@@ -784,7 +779,7 @@ test "whichever lines are lost, the report counts the shared faults that are in 
   }
 
   faults = if count == 1 { "fault" } else { "faults" }
-  miss = Chance.parse("{1_000_000_000_000 - works}e-12") else panic("that's a chance")
+  miss = known("{1_000_000_000_000 - works}e-12")
   with_tool(() => {
     input = if has_last_line_end { list[..] } else { list.trim_end() }
     report = run_command("- --exact", input: input).stdout

@@ -1,8 +1,4 @@
-fn known(text: Str) -> Chance { Chance.parse(text) else panic("that's a chance") }
-
-fn fault(sensors: SensorSet, stuck: Str, trip: Str) -> Fault {
-  Fault.of("f", sensors, known(stuck), known(trip)) else panic("those add up to at most 1")
-}
+import ./fixtures { fault, known }
 
 // Returns the odds of a miss and of a needless trip, for a formula on the sensors a, b and c.
 fn odds_of(formula: Str, faults: [Fault]) -> Text {

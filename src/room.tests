@@ -1,4 +1,5 @@
 import big { Nat }
+import ./fixtures { fault }
 
 const example = """
   # The east door
@@ -11,21 +12,16 @@ const example = """
   installed any(reed, all(latch, Höhe))
   """
 
-fn fault(name: Str, sensors: SensorSet, stuck: Str, trip: Str) -> Fault {
-  Fault.of(name, sensors, parse_chance(stuck), parse_chance(trip))
-    else panic("those add up to at most 1")
-}
-
 test "a list is read" {
   room = parse(each(example, "\u{feff}{example.replace("\n", "\r\n")}"))
   expect room.limit.exact_text() == "0.0001"
   expect room.sensors.map(sensor => "{sensor.name} {sensor.cost}")
     == ["reed 25.00", "latch 19.99", "Höhe 0.00"]
   expect room.faults == [
-    fault("reed", 0b001, "0.01", "0.002"),
-    fault("latch", 0b010, "2e-3", "1%"),
-    fault("Höhe", 0b100, "0", "0"),
-    fault("magnet", 0b101, "0.001", "0"),
+    fault(0b001, "0.01", "0.002", name: "reed"),
+    fault(0b010, "2e-3", "1%", name: "latch"),
+    fault(0b100, "0", "0", name: "Höhe"),
+    fault(0b101, "0.001", "0", name: "magnet"),
   ]
 }
 
@@ -232,7 +228,7 @@ test "no shared fault is dropped, however many there are" {
   chances = List.filled_by(2_000, at => "{at}e-9")
   lines = chances.map(stuck => "shared f{stuck} sensors=s0 stuck={stuck} trip=0\n")
   room = parse(with_sensors(1) + lines.join(""))
-  expect room.faults[1..] == chances.map(stuck => fault("f{stuck}", 0b1, stuck, "0"))
+  expect room.faults[1..] == chances.map(stuck => fault(0b1, stuck, "0", name: "f{stuck}"))
 }
 
 test "a damaged list doesn't cause a panic" (position: u16, new_byte: u8?) {

@@ -1,36 +1,28 @@
-import ./room
+import ./fixtures { compare, formula_at, good_and_cheap }
 
 // Returns each step's extra cost and formula.
 fn steps_for(limit: Str, sensors: Str, installed: Str = "") -> List<Text> {
   wiring: Text = if installed.is_empty() { "" } else { "installed {installed}" }
-  listed = room.parse("limit {limit}\n{sensors}\n{wiring}")
-  names = listed.sensors.map(sensor => sensor.name)
-  compared = Comparison.of(listed)
-  find(compared)
-    .map(at => "{extra_cost(at, compared)} {compared.ranked[at].design.describe(names)}")
+  compared = compare(limit, "{sensors}\n{wiring}")
+  find(compared).map(at => "{extra_cost(at, compared)} {formula_at(at, compared)}")
 }
-
-const good_and_cheap = """
-  sensor good cost=1000 stuck=0.01 trip=0.01
-  sensor cheap cost=1 stuck=0.1 trip=0.1
-  """
 
 test "each step costs more and trips less than the one before, and may be a beaten design" {
   expect steps_for("1", good_and_cheap)
-    == ["1.00 cheap", "1000.00 good", "1001.00 all(good, cheap)"]
-  expect steps_for("0.1", good_and_cheap) == ["1.00 cheap", "1000.00 good"]
-  expect steps_for("0.001", good_and_cheap) == ["1001.00 any(good, cheap)"]
+    == ["1.50 cheap", "1200.00 good", "1201.50 all(good, cheap)"]
+  expect steps_for("0.1", good_and_cheap) == ["1.50 cheap", "1200.00 good"]
+  expect steps_for("0.001", good_and_cheap) == ["1201.50 any(good, cheap)"]
   expect steps_for("0", good_and_cheap).is_empty()
 }
 
 test "installed sensors cost nothing more, and dropping one refunds nothing" {
-  expect steps_for("1", good_and_cheap, "good") == ["0.00 good", "1.00 all(good, cheap)"]
-  expect steps_for("0.1", good_and_cheap, "cheap") == ["0.00 cheap", "1000.00 good"]
+  expect steps_for("1", good_and_cheap, "good") == ["0.00 good", "1.50 all(good, cheap)"]
+  expect steps_for("0.1", good_and_cheap, "cheap") == ["0.00 cheap", "1200.00 good"]
   expect steps_for("0.1", good_and_cheap, "any(good, cheap)") == ["0.00 good"]
 }
 
 test "today's wiring isn't a step if it's a hair above the limit" {
-  expect steps_for("0.0{"9".repeat(60)}", good_and_cheap, "cheap") == ["1000.00 good"]
+  expect steps_for("0.0{"9".repeat(60)}", good_and_cheap, "cheap") == ["1200.00 good"]
 }
 
 test "a dearer design that only misses less isn't a step" {

@@ -1,13 +1,11 @@
+import ./fixtures { compare, formula_at }
+
 // Returns the designs that nothing beats, safest first.
 fn unbeaten(sensors: Str) -> List<Text> {
-  listed = room.parse("limit 1\n{sensors}")
-  names = listed.sensors.map(sensor => sensor.name)
-  ranked = rank(listed, Readings.of(listed.faults))
-  is_beaten = find_beaten(ranked)
-
+  compared = compare("1", sensors)
   var found = List<Text>()
-  for at, rated in ranked {
-    if not is_beaten[at] { found.push("{rated.design.describe(names)} {rated.cost}") }
+  for at, rated in compared.ranked {
+    if not compared.is_beaten[at] { found.push("{formula_at(at, compared)} {rated.cost}") }
   }
 
   found
