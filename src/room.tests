@@ -25,20 +25,12 @@ test "a list is read" {
   ]
 }
 
-// Returns what's wrong with `line` when it follows a limit and a sensor.
-fn problem_with(line: Str) -> Problem? {
-  _ = parse("limit 0.1\nsensor a cost=1 stuck=0 trip=0\n{line}") catch mistake {
-    expect mistake.line == 3
-    return mistake.problem
-  }
+const one_sensor = "limit 0.1\nsensor a cost=1 stuck=0 trip=0"
 
-  none
-}
-
-// The same, with another good line before it.
-fn problem_after(earlier: Str, line: Str) -> Problem? {
-  _ = parse("limit 0.1\nsensor a cost=1 stuck=0 trip=0\n{earlier}\n{line}") catch mistake {
-    expect mistake.line == 4
+// Returns what's wrong with `line` when it follows the good lines in `after`.
+fn problem_with(line: Str, after: Str = one_sensor) -> Problem? {
+  _ = parse("{after}\n{line}") catch mistake {
+    expect mistake.line == after.lines().size + 1
     return mistake.problem
   }
 
@@ -98,9 +90,9 @@ test "no name begins with an accent of any script, though one can follow" {
       expect problem_with("shared {name} sensors=a stuck=0 trip=0") is not none
 
       // The capital of one accent, U+0345, is a letter, which could name a sensor.
-      sensor = "sensor \u{399}{name[accent.utf8_size()..]} cost=1 stuck=0 trip=0"
-      expect problem_after(sensor, "shared s sensors={name} stuck=0 trip=0") is not none
-      expect problem_after(sensor, "installed {name}") is not none
+      sensor = "{one_sensor}\nsensor \u{399}{name[accent.utf8_size()..]} cost=1 stuck=0 trip=0"
+      expect problem_with("shared s sensors={name} stuck=0 trip=0", after: sensor) is not none
+      expect problem_with("installed {name}", after: sensor) is not none
     }
 
     for name in ["b{accent}", "b{accent}{accent}c", "2{accent}"] {
@@ -112,18 +104,18 @@ test "no name begins with an accent of any script, though one can follow" {
 
 // Checks that two names are one, or else two, in each place where a list matches names.
 fn expect_match(first: Str, second: Str, is_same: Bool) {
-  sensor = "sensor {first} cost=1 stuck=0 trip=0"
-  shared = "shared {first} sensors=a stuck=0 trip=0"
+  sensor = "{one_sensor}\nsensor {first} cost=1 stuck=0 trip=0"
+  shared = "{one_sensor}\nshared {first} sensors=a stuck=0 trip=0"
   taken: Problem? = if is_same { Problem.repeated_name(second) } else { none }
   unknown: Problem? = if is_same { none } else { Problem.unknown_sensor(second) }
   for earlier in [sensor, shared] {
     for later in ["sensor {second} cost=1", "shared {second} sensors=a"] {
-      expect (first, problem_after(earlier, "{later} stuck=0 trip=0")) == (first, taken)
+      expect (first, problem_with("{later} stuck=0 trip=0", after: earlier)) == (first, taken)
     }
   }
 
   for later in ["shared s sensors={second} stuck=0 trip=0", "installed {second}"] {
-    expect (first, problem_after(sensor, later)) == (first, unknown)
+    expect (first, problem_with(later, after: sensor)) == (first, unknown)
   }
 }
 
@@ -379,12 +371,7 @@ fn installed(formula: Str) -> Design {
 }
 
 fn problem_with_formula(formula: Str) -> Problem? {
-  _ = installed(formula) catch mistake {
-    expect mistake.line == 9
-    return mistake.problem
-  }
-
-  none
+  problem_with("installed {formula}", after: six_sensors)
 }
 
 test "spaces around a formula's brackets and commas are optional" {
@@ -452,7 +439,8 @@ test "there is at most one installed line, after the sensors that it names" {
   }
 }
 
-// Checks the ticket's grammar another way, by shrinking each innermost vote to a single sensor.
+// A formula is a sensor, or a vote on two or more formulas, and it names no sensor twice. This
+// checks that without the parser, by shrinking each innermost vote to a single sensor.
 fn is_formula(tokens: [Str]) -> Bool {
   shapes = tokens.map(token => if token is "a" | "b" | "c" { "x" } else { token })
   var shape = shapes.join("")
