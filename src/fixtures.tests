@@ -26,3 +26,38 @@ pub fn compare(limit: Str, lines: Str) -> Comparison {
 pub fn formula_at(at: Size, compared: Comparison) -> Text {
   compared.ranked[at].design.describe(compared.room.sensors.map(sensor => sensor.name))
 }
+
+// How a report says that its odds are written.
+pub table Wording | words: Str {
+  rounded         | "rounded up to 6 figures"
+  exact           | "exact"
+  one_in          | "shown as 1 in N, with N rounded down to 3 figures"
+}
+
+pub const wiring_line = "Votes and wiring are taken never to fail, unless listed as shared faults."
+
+// What a report is expected to say before its first table.
+pub data Opening {
+  designs: Int,
+  sensors: Int,
+  shared: Int = 0,
+  unbeaten: Int,
+  limit: Text,
+  odds: Wording = :rounded,
+}
+
+pub fn Opening.lines(self) -> Text {
+  designs = counted(@designs, "distinct design")
+  sensors = counted(@sensors, "sensor")
+  shared = counted(@shared, "shared fault")
+  """
+    {designs} from {sensors} and {shared}, {@unbeaten} unbeaten on both odds.
+    The limit for missed openings is {@limit}.
+    Odds are {@odds.words}.
+    {wiring_line}
+    """
+}
+
+fn counted(count: Int, noun: Str) -> Text {
+  if count == 1 { "1 {noun}" } else { "{count} {noun}s" }
+}

@@ -1,6 +1,6 @@
 // These tests run the real main on a simulated machine.
 import server/scenarios { CommandResult, run_command, start_command, write_file }
-import ./fixtures { good_and_cheap, known }
+import ./fixtures { Opening, good_and_cheap, known, wiring_line }
 
 fn with_tool(scene: fn()) {
   files: [(Str, [u8])] = [
@@ -12,13 +12,11 @@ fn with_tool(scene: fn()) {
 }
 
 test "the report recommends, and lists the tradeoffs on each side of the limit" with scenarios {
+  opening = Opening { designs: 4, sensors: 2, unbeaten: 3, limit: "0.1" }
   with_tool(() => {
     expect run_command("door") == CommandResult {
       stdout: """
-        4 distinct designs from 2 sensors and 0 shared faults, 3 unbeaten on both odds.
-        The limit for missed openings is 0.1.
-        Odds are rounded up to 6 figures.
-        Votes and wiring are taken never to fail, unless listed as shared faults.
+        {opening.lines()}
 
         Recommended:
           miss        needless trip      cost  design
@@ -40,15 +38,13 @@ test "the report recommends, and lists the tradeoffs on each side of the limit" 
 }
 
 test "if nothing is within the limit, nothing is recommended" with scenarios {
+  opening = Opening { designs: 1, sensors: 1, unbeaten: 1, limit: "0.01" }
   with_tool(() => {
     expect run_command("-", input: "limit 0.01\nsensor a cost=0 stuck=0.0100000001 trip=0")
       == CommandResult {
         exit_code: 1,
         stdout: """
-          1 distinct design from 1 sensor and 0 shared faults, 1 unbeaten on both odds.
-          The limit for missed openings is 0.01.
-          Odds are rounded up to 6 figures.
-          Votes and wiring are taken never to fail, unless listed as shared faults.
+          {opening.lines()}
 
           Nothing is recommended: every design is above the limit.
 
@@ -81,13 +77,11 @@ test "--ties gives each of them a line" with scenarios {
 }
 
 test "--all adds the beaten designs, and --exact prints every digit" with scenarios {
+  opening = Opening { designs: 4, sensors: 2, unbeaten: 3, limit: "0.05", odds: :exact }
   with_tool(() => {
     expect run_command("- --all --exact", input: "limit 5%\n{good_and_cheap}") == CommandResult {
       stdout: """
-        4 distinct designs from 2 sensors and 0 shared faults, 3 unbeaten on both odds.
-        The limit for missed openings is 0.05.
-        Odds are exact.
-        Votes and wiring are taken never to fail, unless listed as shared faults.
+        {opening.lines()}
 
         Recommended:
           miss  needless trip      cost  design
@@ -230,11 +224,9 @@ fn three_sensors(middle: Str = "", end: Str = "") -> Text {
 
 // Returns the report on that room, with `tables` just before the best tradeoffs.
 fn report_on_three(tables: Str) -> Text {
+  opening = Opening { designs: 18, sensors: 3, shared: 2, unbeaten: 13, limit: "0.001" }
   """
-    18 distinct designs from 3 sensors and 2 shared faults, 13 unbeaten on both odds.
-    The limit for missed openings is 0.001.
-    Odds are rounded up to 6 figures.
-    Votes and wiring are taken never to fail, unless listed as shared faults.
+    {opening.lines()}
 
     Recommended:
       miss        needless trip    cost  design
@@ -316,14 +308,12 @@ test "with --steps and nothing installed, every sensor has to be bought" with sc
 
 test "a step may need only rewiring, and --exact applies to both tables" with scenarios {
   list = "limit 1e-3\n{two_sensors}\n{magnet}\ninstalled majority(hall, reed)"
+  opening = Opening { designs: 4, sensors: 2, shared: 1, unbeaten: 4, limit: "0.001", odds: :exact }
   with_tool(() => {
     expect run_command("- --exact --all", input: list) == CommandResult {
       exit_code: 4,
       stdout: """
-        4 distinct designs from 2 sensors and 1 shared fault, 4 unbeaten on both odds.
-        The limit for missed openings is 0.001.
-        Odds are exact.
-        Votes and wiring are taken never to fail, unless listed as shared faults.
+        {opening.lines()}
 
         Recommended:
           miss         needless trip   cost  design
@@ -355,14 +345,12 @@ test "a step may need only rewiring, and --exact applies to both tables" with sc
 test "if nothing is within the limit, today's wiring is rated but there are no steps"
     with scenarios {
   list = "limit 1e-4\n{two_sensors}\n{magnet}\ninstalled any(reed, hall)"
+  opening = Opening { designs: 4, sensors: 2, shared: 1, unbeaten: 4, limit: "0.0001" }
   with_tool(() => {
     expect run_command("- --steps", input: list) == CommandResult {
       exit_code: 1,
       stdout: """
-        4 distinct designs from 2 sensors and 1 shared fault, 4 unbeaten on both odds.
-        The limit for missed openings is 0.0001.
-        Odds are rounded up to 6 figures.
-        Votes and wiring are taken never to fail, unless listed as shared faults.
+        {opening.lines()}
 
         Nothing is recommended: every design is above the limit.
 
@@ -390,13 +378,11 @@ test "today's wiring wins a tie, and a fault that can't stick defeats nothing" w
     sensor any cost=30 stuck=0 trip=0
     installed any(any, spare)
     """
+  opening = Opening { designs: 4, sensors: 2, shared: 1, unbeaten: 2, limit: "0.01" }
   with_tool(() => {
     expect run_command("- --ties", input: list) == CommandResult {
       stdout: """
-        4 distinct designs from 2 sensors and 1 shared fault, 2 unbeaten on both odds.
-        The limit for missed openings is 0.01.
-        Odds are rounded up to 6 figures.
-        Votes and wiring are taken never to fail, unless listed as shared faults.
+        {opening.lines()}
 
         Recommended:
           miss        needless trip   cost  design
@@ -454,13 +440,11 @@ test "--one-in writes both odds and the limit as 1 in N" with scenarios {
     limit 0.01
     sensor reed cost=25 stuck=0.003 trip=3%
     """
+  opening = Opening { designs: 1, sensors: 1, unbeaten: 1, limit: "0.01 (1 in 100)", odds: :one_in }
   with_tool(() => {
     expect run_command("- --one-in", input: list) == CommandResult {
       stdout: """
-        1 distinct design from 1 sensor and 0 shared faults, 1 unbeaten on both odds.
-        The limit for missed openings is 0.01 (1 in 100).
-        Odds are shown as 1 in N, with N rounded down to 3 figures.
-        Votes and wiring are taken never to fail, unless listed as shared faults.
+        {opening.lines()}
 
         Recommended:
           miss      needless trip   cost  design
@@ -483,15 +467,21 @@ test "--one-in applies to today's wiring and the steps, and keeps the code 4" wi
     shared magnet sensors=reed,hall stuck=0.0004 trip=0
     installed reed
     """
+  opening = Opening {
+    designs: 4,
+    sensors: 2,
+    shared: 1,
+    unbeaten: 3,
+    limit: "0.001 (1 in 1,000)",
+    odds: :one_in,
+  }
+
   with_tool(() => {
     write_file("room.txt", list)
     expect run_command("room.txt --one-in") == CommandResult {
       exit_code: 4,
       stdout: """
-        4 distinct designs from 2 sensors and 1 shared fault, 3 unbeaten on both odds.
-        The limit for missed openings is 0.001 (1 in 1,000).
-        Odds are shown as 1 in N, with N rounded down to 3 figures.
-        Votes and wiring are taken never to fail, unless listed as shared faults.
+        {opening.lines()}
 
         Recommended:
           miss        needless trip   cost  design
@@ -526,13 +516,18 @@ test "--one-in works with --steps, and each column is as wide as its text" with 
     sensor b cost=25 stuck=0.0014 trip=0.002
     sensor c cost=25 stuck=0.0014 trip=0.002
     """
+  opening = Opening {
+    designs: 18,
+    sensors: 3,
+    unbeaten: 15,
+    limit: "0.001 (1 in 1,000)",
+    odds: :one_in,
+  }
+
   with_tool(() => {
     expect run_command("--one-in --steps -", input: list) == CommandResult {
       stdout: """
-        18 distinct designs from 3 sensors and 0 shared faults, 15 unbeaten on both odds.
-        The limit for missed openings is 0.001 (1 in 1,000).
-        Odds are shown as 1 in N, with N rounded down to 3 figures.
-        Votes and wiring are taken never to fail, unless listed as shared faults.
+        {opening.lines()}
 
         Recommended:
           miss          needless trip   cost  design
@@ -568,14 +563,19 @@ test "--one-in works with --all, and keeps the code 1" with scenarios {
     sensor reed cost=25 stuck=0.004 trip=0.01
     sensor latch cost=120 stuck=0.005 trip=0.003
     """
+  opening = Opening {
+    designs: 4,
+    sensors: 2,
+    unbeaten: 4,
+    limit: "0.0000003 (1 in 3,330,000)",
+    odds: :one_in,
+  }
+
   with_tool(() => {
     expect run_command("- --all --one-in", input: list) == CommandResult {
       exit_code: 1,
       stdout: """
-        4 distinct designs from 2 sensors and 0 shared faults, 4 unbeaten on both odds.
-        The limit for missed openings is 0.0000003 (1 in 3,330,000).
-        Odds are shown as 1 in N, with N rounded down to 3 figures.
-        Votes and wiring are taken never to fail, unless listed as shared faults.
+        {opening.lines()}
 
         Nothing is recommended: every design is above the limit.
 
@@ -598,13 +598,11 @@ test "with --one-in, odds of 0 stay 0, and a limit of 0 gets no brackets" with s
     sensor dummy cost=0 stuck=1 trip=0
     installed beam
     """
+  opening = Opening { designs: 4, sensors: 2, unbeaten: 4, limit: "0", odds: :one_in }
   with_tool(() => {
     expect run_command("- --one-in", input: list) == CommandResult {
       stdout: """
-        4 distinct designs from 2 sensors and 0 shared faults, 4 unbeaten on both odds.
-        The limit for missed openings is 0.
-        Odds are shown as 1 in N, with N rounded down to 3 figures.
-        Votes and wiring are taken never to fail, unless listed as shared faults.
+        {opening.lines()}
 
         Recommended:
           miss  needless trip    cost  design
@@ -636,13 +634,11 @@ test "a large N is written out in full" with scenarios {
     limit 1
     sensor gate cost=1200 stuck=3e-25 trip=0.75
     """
+  opening = Opening { designs: 1, sensors: 1, unbeaten: 1, limit: "1 (1 in 1)", odds: :one_in }
   with_tool(() => {
     expect run_command("- --one-in", input: list) == CommandResult {
       stdout: """
-        1 distinct design from 1 sensor and 0 shared faults, 1 unbeaten on both odds.
-        The limit for missed openings is 1 (1 in 1).
-        Odds are shown as 1 in N, with N rounded down to 3 figures.
-        Votes and wiring are taken never to fail, unless listed as shared faults.
+        {opening.lines()}
 
         Recommended:
           miss                                    needless trip      cost  design
@@ -665,14 +661,19 @@ test "designs that read alike as 1 in N keep their own lines, order and side of 
     sensor within cost=1 stuck=0.006 trip=0.0015001
     installed above
     """
+  opening = Opening {
+    designs: 4,
+    sensors: 2,
+    unbeaten: 4,
+    limit: "0.006 (1 in 166)",
+    odds: :one_in,
+  }
+
   with_tool(() => {
     expect run_command(each("- --one-in", "- --one-in --ties"), input: list) == CommandResult {
       exit_code: 4,
       stdout: """
-        4 distinct designs from 2 sensors and 0 shared faults, 4 unbeaten on both odds.
-        The limit for missed openings is 0.006 (1 in 166).
-        Odds are shown as 1 in N, with N rounded down to 3 figures.
-        Votes and wiring are taken never to fail, unless listed as shared faults.
+        {opening.lines()}
 
         Recommended:
           miss      needless trip  cost  design
@@ -727,13 +728,11 @@ const badly_joined = """
   """
 
 test "a shared fault that's lost in a comment shows in the first line's count" with scenarios {
+  opening = Opening { designs: 4, sensors: 2, unbeaten: 4, limit: "0.001" }
   with_tool(() => {
     expect run_command("-", input: badly_joined) == CommandResult {
       stdout: """
-        4 distinct designs from 2 sensors and 0 shared faults, 4 unbeaten on both odds.
-        The limit for missed openings is 0.001.
-        Odds are rounded up to 6 figures.
-        Votes and wiring are taken never to fail, unless listed as shared faults.
+        {opening.lines()}
 
         Recommended:
           miss        needless trip   cost  design
@@ -797,8 +796,6 @@ test "a large count of shared faults has commas" with scenarios {
   })
 }
 
-const wiring_line = "Votes and wiring are taken never to fail, unless listed as shared faults."
-
 test "the report says that wiring is taken to be perfect, and a listed relay counts"
     with scenarios {
   list = "limit 1e-4\n{two_sensors}"
@@ -854,14 +851,12 @@ test "a Turkish name is found in either case, and spelt as on its own line" with
     shared mıknatıs sensors=KAPI,ipek stuck=0.001 trip=0
     installed KAPI
     """
+  opening = Opening { designs: 4, sensors: 2, shared: 1, unbeaten: 4, limit: "0.005" }
   with_tool(() => {
     expect run_command("-", input: list) == CommandResult {
       exit_code: 4,
       stdout: """
-        4 distinct designs from 2 sensors and 1 shared fault, 4 unbeaten on both odds.
-        The limit for missed openings is 0.005.
-        Odds are rounded up to 6 figures.
-        Votes and wiring are taken never to fail, unless listed as shared faults.
+        {opening.lines()}
 
         Recommended:
           miss        needless trip   cost  design
@@ -897,13 +892,11 @@ test "a spreadsheet's 0 and 1 are chances" with scenarios {
     sensor cafe\u{301} cost=0 stuck=1.00E+00 trip=0e0
     shared spare sensors=reed stuck=0.00E+00 trip=0e+0
     """
+  opening = Opening { designs: 4, sensors: 2, shared: 1, unbeaten: 2, limit: "1", odds: :exact }
   with_tool(() => {
     expect run_command("- --exact", input: list) == CommandResult {
       stdout: """
-        4 distinct designs from 2 sensors and 1 shared fault, 2 unbeaten on both odds.
-        The limit for missed openings is 1.
-        Odds are exact.
-        Votes and wiring are taken never to fail, unless listed as shared faults.
+        {opening.lines()}
 
         Recommended:
           miss  needless trip   cost  design
@@ -946,14 +939,20 @@ test "--one-in says that N is rounded down, and a fault that never happens still
     shared relay sensors=reed stuck=1e-4 trip=0
     shared spare sensors=reed stuck=0 trip=0
     """
+  opening = Opening {
+    designs: 1,
+    sensors: 1,
+    shared: 2,
+    unbeaten: 1,
+    limit: "0.006 (1 in 166)",
+    odds: :one_in,
+  }
+
   with_tool(() => {
     expect run_command("- --one-in", input: list) == CommandResult {
       exit_code: 1,
       stdout: """
-        1 distinct design from 1 sensor and 2 shared faults, 1 unbeaten on both odds.
-        The limit for missed openings is 0.006 (1 in 166).
-        Odds are shown as 1 in N, with N rounded down to 3 figures.
-        Votes and wiring are taken never to fail, unless listed as shared faults.
+        {opening.lines()}
 
         Nothing is recommended: every design is above the limit.
 
