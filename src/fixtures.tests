@@ -11,6 +11,11 @@ pub const good_and_cheap = """
   sensor cheap cost=1.50 stuck=0.1 trip=0.1
   """
 
+pub const two_sensors = """
+  sensor reed  cost=25  stuck=0.01  trip=0.002
+  sensor hall  cost=40  stuck=0.005 trip=0.004
+  """
+
 pub fn known(text: Str) -> Chance { Chance.parse(text) else panic("that's a chance") }
 
 pub fn fault(sensors: SensorSet, stuck: Str, trip: Str, name: Str = "f") -> Fault {

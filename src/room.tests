@@ -1,5 +1,7 @@
 import big { Nat }
-import ./fixtures { fault }
+import server/scenarios { CommandResult, run_command }
+import ./fixtures { Opening, fault }
+import ./main { with_tool }
 
 const example = """
   # The east door
@@ -23,6 +25,33 @@ test "a list is read" {
     fault(0b100, "0", "0", name: "Höhe"),
     fault(0b101, "0.001", "0", name: "magnet"),
   ]
+}
+
+test "a spreadsheet's 0 and 1 are chances" with scenarios {
+  list = """
+    limit 1e0
+    sensor reed cost=2.50E+01 stuck=1.00E-02 trip=0.00E+00
+    sensor cafe\u{301} cost=0 stuck=1.00E+00 trip=0e0
+    shared spare sensors=reed stuck=0.00E+00 trip=0e+0
+    """
+  opening = Opening { designs: 4, sensors: 2, shared: 1, unbeaten: 2, limit: "1", odds: :exact }
+  with_tool(() => {
+    expect run_command("- --exact", input: list) == CommandResult {
+      stdout: """
+        {opening.lines()}
+
+        Recommended:
+          miss  needless trip   cost  design
+          0.01  0              25.00  reed  [fewest needless trips]
+          1     0               0.00  cafe\u{301}  [lowest cost, but a dearer design beats it]
+
+        Best tradeoffs within the limit:
+          miss  needless trip   cost  design
+          0.01  0              25.00  reed  [and 1 with the same odds]
+
+        """,
+    }
+  })
 }
 
 const one_sensor = "limit 0.1\nsensor a cost=1 stuck=0 trip=0"
@@ -155,6 +184,48 @@ test "two names are one just if their letters are, however each i is typed" {
       }
     }
   }
+}
+
+test "a Turkish name is found in either case, and spelt as on its own line" with scenarios {
+  list = """
+    limit 0.005
+    sensor kapı cost=25 stuck=0.01 trip=0.002
+    sensor İPEK cost=40 stuck=0.02 trip=0.001
+    shared mıknatıs sensors=KAPI,ipek stuck=0.001 trip=0
+    installed KAPI
+    """
+  opening = Opening { designs: 4, sensors: 2, shared: 1, unbeaten: 4, limit: "0.005" }
+  with_tool(() => {
+    expect run_command("-", input: list) == CommandResult {
+      exit_code: 4,
+      stdout: """
+        {opening.lines()}
+
+        Recommended:
+          miss        needless trip   cost  design
+          1.19980e-3  2.99501e-3     65.00  any(kapı, İPEK)  [fewest needless trips and lowest cost]
+
+        Installed today:
+          miss        needless trip   cost  design
+          1.09900e-2  1.99800e-3     25.00  kapı  [above the limit, not recommended; defeated by kapı, mıknatıs]
+
+        Steps within the limit:
+          miss        needless trip  extra  design
+          1.19980e-3  2.99501e-3     40.00  any(kapı, İPEK)  [add İPEK; defeated by mıknatıs]
+
+        Best tradeoffs within the limit:
+          miss        needless trip   cost  design
+          1.19980e-3  2.99501e-3     65.00  any(kapı, İPEK)
+
+        Best tradeoffs above the limit, not recommended:
+          miss        needless trip   cost  design
+          1.09900e-2  1.99800e-3     25.00  kapı
+          2.09800e-2  9.99000e-4     40.00  İPEK
+          3.07702e-2  1.99800e-6     65.00  all(kapı, İPEK)
+
+        """,
+    }
+  })
 }
 
 test "a bad cost is refused" {
