@@ -56,10 +56,55 @@ test "bad input gets a message and no report" with scenarios {
     expect run_command("absent") == refusal("absent: no such file or folder")
     expect run_command("binary") == refusal("binary: the list isn't UTF-8 text")
     expect run_command("-", input: "") == refusal("-: no sensors are listed")
+    expect run_command("-", input: two_sensors)
+      == refusal("-: the limit for missed openings is missing, as in: limit 1e-4")
     expect run_command("-", input: "limit 0.1\n\nsensor a cost=1 stuck=0.1")
       == refusal("-: line 3: the field trip is missing")
     expect run_command("-", input: "sensor a\u{fe0f}")
       == refusal("-: line 1: a name can't have the invisible character U+fe0f")
+  })
+}
+
+test "a mistake in a line gets a message with its number, and no report" with scenarios {
+  (line, message) = each(
+    ("senser b", "a line begins with limit, sensor, shared or installed, not senser"),
+    ("limit 0.2", "the limit is given twice"),
+    ("installed reed", "the installed wiring is given twice"),
+    ("sensor b/c", "expected a name made of letters, digits, - and _, but found b/c"),
+    ("sensor b cost=1 cost=2", "the field cost is given twice"),
+    ("sensor b cost=-1", "\"-1\" isn't a cost of 0 or more with up to two decimals, such as 24.50"),
+    ("sensor b cost=92233720368547758.07", "the costs are too large to add up"),
+  )
+  with_tool(() => {
+    expect run_command("-", input: "limit 0.1\n{two_sensors}\ninstalled hall\n{line}")
+      == refusal("-: line 5: {message}")
+  })
+}
+
+test "a seventh sensor is refused" with scenarios {
+  sensors = List.filled_by(7, at => "sensor s{at + 1} cost=1 stuck=0.01 trip=0.01\n")
+  with_tool(() => {
+    expect run_command("-", input: "limit 0.1\n{sensors.join("")}")
+      == refusal("-: line 8: there can't be more than 6 sensors")
+  })
+}
+
+test "a comment that runs on past a lone CR is refused" with scenarios {
+  list = """
+    limit 0.1
+    sensor reed cost=25 stuck=0.01 trip=0.002
+    # new\rshared magnet sensors=reed stuck=0.5 trip=0
+    """
+  with_tool(() => {
+    expect run_command("-", input: list)
+      == refusal("-: line 3: a comment runs on past a line break that isn't LF or CR LF")
+  })
+}
+
+test "chances that add up to a hair more than 1 are refused" with scenarios {
+  with_tool(() => {
+    expect run_command("-", input: "limit 0.1\nsensor reed cost=25 stuck=0.7 trip=30.0000001%\n")
+      == refusal("-: line 2: stuck and trip add up to more than 1, but they never happen at once")
   })
 }
 

@@ -114,6 +114,32 @@ test "the line on wiring is fourth, under every option and for every verdict" wi
   })
 }
 
+// ---- Rounded odds ----
+
+test "a design at the limit is within it, even if its odds are rounded up past it" with scenarios {
+  list = """
+    limit 0.009999991
+    sensor reed cost=25 stuck=0.009999991 trip=0.990000009
+    """
+  opening = Opening { designs: 1, sensors: 1, unbeaten: 1, limit: "0.009999991" }
+  with_tool(() => {
+    expect run_command("-", input: list) == CommandResult {
+      stdout: """
+        {opening.lines()}
+
+        Recommended:
+          miss        needless trip   cost  design
+          1.00000e-2  9.90001e-1     25.00  reed  [fewest needless trips and lowest cost]
+
+        Best tradeoffs within the limit:
+          miss        needless trip   cost  design
+          1.00000e-2  9.90001e-1     25.00  reed
+
+        """,
+    }
+  })
+}
+
 // ---- Odds as 1 in N ----
 
 test "--one-in writes both odds and the limit as 1 in N" with scenarios {

@@ -27,6 +27,40 @@ test "a list is read" {
   ]
 }
 
+test "a list can have a byte-order mark, CR LF, tabs and its limit last" with scenarios {
+  list = [
+    "\u{feff}# East door",
+    "",
+    "sensor reed\ttrip=0.2%\tstuck=.01\tcost=+25.5",
+    "  sensor hall stuck=5E-3 cost=2e3 trip=0.004 # part #2",
+    "shared magnet trip=0 stuck=0.05% sensors=hall,reed",
+    "limit 0.1%",
+  ].join("\r\n")
+  opening = Opening { designs: 4, sensors: 2, shared: 1, unbeaten: 4, limit: "0.001", odds: :exact }
+  with_tool(() => {
+    expect run_command("- --exact", input: list) == CommandResult {
+      stdout: """
+        {opening.lines()}
+
+        Recommended:
+          miss         needless trip      cost  design
+          0.000549975  0.005989004    2,025.50  any(reed, hall)  [fewest needless trips and lowest cost]
+
+        Best tradeoffs within the limit:
+          miss         needless trip      cost  design
+          0.000549975  0.005989004    2,025.50  any(reed, hall)
+
+        Best tradeoffs above the limit, not recommended:
+          miss         needless trip      cost  design
+          0.0054975    0.003998       2,000.00  hall
+          0.010495     0.001999          25.50  reed
+          0.015442525  0.000007996    2,025.50  all(reed, hall)
+
+        """,
+    }
+  })
+}
+
 test "a spreadsheet's 0 and 1 are chances" with scenarios {
   list = """
     limit 1e0
@@ -222,6 +256,46 @@ test "a Turkish name is found in either case, and spelt as on its own line" with
           1.09900e-2  1.99800e-3     25.00  kapı
           2.09800e-2  9.99000e-4     40.00  İPEK
           3.07702e-2  1.99800e-6     65.00  all(kapı, İPEK)
+
+        """,
+    }
+  })
+}
+
+test "accents tell names apart, even where capitals usually drop them" with scenarios {
+  list = """
+    limit 0.015
+    sensor πόρτα cost=25 stuck=0.01 trip=0.002
+    sensor ΠΟΡΤΑ cost=40 stuck=0.02 trip=0.001
+    installed ΠΌΡΤΑ
+    """
+  opening = Opening { designs: 4, sensors: 2, unbeaten: 4, limit: "0.015" }
+  with_tool(() => {
+    expect run_command("-", input: list) == CommandResult {
+      stdout: """
+        {opening.lines()}
+
+        Recommended:
+          miss        needless trip   cost  design
+          1.00000e-2  2.00000e-3     25.00  πόρτα  [fewest needless trips and lowest cost]
+
+        Installed today:
+          miss        needless trip   cost  design
+          1.00000e-2  2.00000e-3     25.00  πόρτα  [within the limit; defeated by πόρτα]
+
+        Steps within the limit:
+          miss        needless trip  extra  design
+          1.00000e-2  2.00000e-3      0.00  πόρτα  [keep as installed; defeated by πόρτα]
+
+        Best tradeoffs within the limit:
+          miss        needless trip   cost  design
+          2.00000e-4  2.99800e-3     65.00  any(πόρτα, ΠΟΡΤΑ)
+          1.00000e-2  2.00000e-3     25.00  πόρτα
+
+        Best tradeoffs above the limit, not recommended:
+          miss        needless trip   cost  design
+          2.00000e-2  1.00000e-3     40.00  ΠΟΡΤΑ
+          2.98000e-2  2.00000e-6     65.00  all(πόρτα, ΠΟΡΤΑ)
 
         """,
     }

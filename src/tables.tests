@@ -137,6 +137,60 @@ test "--all adds the beaten designs, and --exact prints every digit" with scenar
   })
 }
 
+test "--all lists the beaten designs on each side of the limit, after the tradeoffs"
+    with scenarios {
+  list = """
+    limit 0.01
+    sensor beam cost=310 stuck=0.001 trip=0.001
+    sensor reed cost=25 stuck=0.02 trip=0.03
+    sensor flap cost=4.50 stuck=0.2 trip=0.1
+    """
+  opening = Opening { designs: 18, sensors: 3, unbeaten: 7, limit: "0.01" }
+  with_tool(() => {
+    expect run_command("- --all", input: list) == CommandResult {
+      stdout: """
+        {opening.lines()}
+
+        Recommended:
+          miss        needless trip    cost  design
+          4.99600e-3  1.27000e-4     339.50  all(beam, any(reed, flap))  [fewest needless trips]
+          4.00000e-3  1.27000e-1      29.50  any(reed, flap)  [lowest cost, but a dearer design beats it]
+
+        Best tradeoffs within the limit:
+          miss        needless trip    cost  design
+          4.00000e-6  1.27873e-1     339.50  any(beam, reed, flap)
+          2.00000e-5  3.09700e-2     335.00  any(beam, reed)
+          2.16000e-4  3.99700e-3     339.50  any(beam, all(reed, flap))
+          1.00000e-3  1.00000e-3     310.00  beam
+          4.99600e-3  1.27000e-4     339.50  all(beam, any(reed, flap))
+
+        Best tradeoffs above the limit, not recommended:
+          miss        needless trip    cost  design
+          2.09800e-2  3.00000e-5     335.00  all(beam, reed)
+          2.16784e-1  3.00000e-6     339.50  all(beam, reed, flap)
+
+        Beaten designs within the limit:
+          miss        needless trip    cost  design
+          2.00000e-4  1.00900e-1     314.50  any(beam, flap)
+          4.00000e-3  1.27000e-1      29.50  any(reed, flap)
+          4.01600e-3  3.00970e-2     339.50  any(all(beam, flap), reed)
+          4.19600e-3  1.00027e-1     339.50  any(all(beam, reed), flap)
+          4.21200e-3  3.12400e-3     339.50  majority(beam, reed, flap)
+
+        Beaten designs above the limit, not recommended:
+          miss        needless trip    cost  design
+          2.00000e-2  3.00000e-2      25.00  reed
+          2.01960e-2  3.02700e-3     339.50  all(any(beam, flap), reed)
+          2.00000e-1  1.00000e-1       4.50  flap
+          2.00016e-1  3.09700e-3     339.50  all(any(beam, reed), flap)
+          2.00800e-1  1.00000e-4     314.50  all(beam, flap)
+          2.16000e-1  3.00000e-3      29.50  all(reed, flap)
+
+        """,
+    }
+  })
+}
+
 // ---- Designs with the same odds ----
 
 const twins = "limit 0.1\nsensor a cost=2 stuck=0.1 trip=0.1\nsensor b cost=1 stuck=0.1 trip=0.1"
@@ -171,6 +225,65 @@ test "today's wiring is rated, and spelt as --all spells it" with scenarios {
         miss   needless trip      cost  design
         0.109  0.001          1,201.50  all(good, cheap)  [within the limit; defeated by good, cheap]
       """
+  })
+}
+
+test "a majority of four can be installed, and it takes three of them" with scenarios {
+  list = """
+    limit 1e-3
+    sensor a cost=10 stuck=0.01 trip=0.002
+    sensor b cost=20 stuck=0.02 trip=0.03
+    sensor c cost=30 stuck=0.003 trip=0.005
+    sensor d cost=40 stuck=0.07 trip=0.011
+    shared cable sensors=b,d stuck=1e-4 trip=0
+    installed majority(d, c, b, a)
+    """
+  opening = Opening { designs: 125, sensors: 4, shared: 1, unbeaten: 18, limit: "0.001" }
+  with_tool(() => {
+    expect run_command("-", input: list) == CommandResult {
+      exit_code: 4,
+      stdout: """
+        {opening.lines()}
+
+        Recommended:
+          miss        needless trip   cost  design
+          9.37004e-4  8.67724e-5     80.00  majority(a, c, d)  [fewest needless trips]
+          2.00980e-4  3.19371e-2     30.00  any(a, b)  [lowest cost, but a dearer design beats it]
+
+        Installed today:
+          miss        needless trip    cost  design
+          2.65808e-3  2.70983e-6     100.00  majority(a, b, c, d)  [above the limit, not recommended; defeated by cable]
+
+        Steps within the limit:
+          miss        needless trip  extra  design
+          9.37004e-4  8.67724e-5      0.00  majority(a, c, d)  [rewire only]
+
+        Best tradeoffs within the limit:
+          miss        needless trip    cost  design
+          4.49958e-8  4.73717e-2     100.00  any(a, b, c, d)
+          6.02940e-7  3.67774e-2      60.00  any(a, b, c)
+          2.10279e-6  1.79121e-2      80.00  any(a, c, d)
+          2.66074e-6  7.31767e-3     100.00  any(a, all(b, d), c)
+          7.11532e-6  5.40859e-3     100.00  any(majority(a, b, d), c)
+          1.76144e-5  2.53059e-3     100.00  any(a, majority(b, c, d))
+          4.49537e-5  2.20293e-3     100.00  any(a, all(any(b, d), c))
+          4.94082e-5  2.93849e-4     100.00  majority(a, any(b, d), c)
+          2.90069e-4  2.19380e-4      60.00  majority(a, b, c)
+          9.37004e-4  8.67724e-5      80.00  majority(a, c, d)
+
+        Best tradeoffs above the limit, not recommended:
+          miss        needless trip    cost  design
+          1.17767e-3  1.23032e-5     100.00  majority(a, all(b, d), c)
+          2.65808e-3  2.70983e-6     100.00  majority(a, b, c, d)
+          5.36466e-3  2.05320e-6     100.00  all(majority(a, b, d), c)
+          1.17439e-2  1.06330e-6     100.00  all(a, majority(b, c, d))
+          1.44505e-2  4.06660e-7     100.00  all(a, any(b, d), c)
+          3.28074e-2  2.99970e-7      60.00  all(a, b, c)
+          8.21539e-2  1.09989e-7      80.00  all(a, c, d)
+          1.00511e-1  3.29967e-9     100.00  all(a, b, c, d)
+
+        """,
+    }
   })
 }
 
