@@ -4,7 +4,7 @@ import ./chance { Chance }
 import ./comparison { Comparison }
 import ./designs { SensorSet }
 import ./odds { Fault }
-import ./room
+import ./reader
 
 pub const good_and_cheap = """
   sensor good cost=1200 stuck=0.01 trip=0.01
@@ -24,7 +24,7 @@ pub fn fault(sensors: SensorSet, stuck: Str, trip: Str, name: Str = "f") -> Faul
 
 // Compares the designs for a list that has this limit and these other lines.
 pub fn compare(limit: Str, lines: Str) -> Comparison {
-  Comparison.of(room.parse("limit {limit}\n{lines}"))
+  Comparison.of(reader.parse("limit {limit}\n{lines}"))
 }
 
 // Returns the formula of the design at this position in the ranking.

@@ -2,8 +2,10 @@ import cli
 import io
 import ./advice { is_within }
 import ./comparison { Comparison }
+import ./reader
+import ./reader/mistakes { Mistake }
 import ./report
-import ./room
+import ./room { Room }
 
 // Compares arrangements of door sensors by their odds of a missed opening and a needless trip.
 data Options {
@@ -36,10 +38,10 @@ spec fn is_installed_above_limit(comparison: Comparison) -> Bool {
   comparison.installed is some(at) and not is_within(comparison.ranked[at], comparison.limit)
 }
 
-fn read_room(file: cli.FileOrDash) -> room.Room {
+fn read_room(file: cli.FileOrDash) -> Room {
   bytes = io.reader_or_stdin(file.path()).read_all()
-  text = bytes.utf8() else fail room.Mistake { line: none, problem: :not_utf8 }
-  room.parse(text)
+  text = bytes.utf8() else fail Mistake { line: none, problem: :not_utf8 }
+  reader.parse(text)
 }
 
 // Prints `text`, and returns the exit code. Any other way to print would end the program with a
@@ -78,7 +80,7 @@ fn main() -> u8 {
 
   listed = read_room(options.file) catch e {
     message: LogLine = match e {
-      room.Mistake(mistake) => "{options.file}: {mistake}"
+      Mistake(mistake) => "{options.file}: {mistake}"
       io.Error(error) => "{options.file}: {error.reason}"
     }
 

@@ -1,16 +1,7 @@
-// Reads the safety officer's list of sensors, shared faults and the limit for missed openings.
-//
-//     limit 1e-4
-//     sensor reed   cost=25 stuck=0.01 trip=0.002
-//     sensor hall   cost=40 stuck=0.5% trip=0.3%
-//     shared magnet sensors=reed,hall stuck=0.001 trip=0  # A comment.
-//     installed any(reed, hall)
+// A laser room, as the safety officer's list describes it.
 
-import decimal
-import scan
-import unicode
 import ./chance { Chance }
-import ./designs { Design, SensorIndex, SensorSet, Vote, max_sensors }
+import ./designs { Design, max_sensors }
 import ./odds { Fault }
 
 pub type Cost = Decimal(2)
@@ -23,310 +14,3 @@ pub type Sensors = List<Sensor> where it.size <= max_sensors
 pub data Room { sensors: Sensors, faults: List<Fault>, limit: Chance, installed: Design? }
 
 pub fn Room.shared_fault_count(self) -> Int { @faults.size - @sensors.size }
-
-pub type Problem =
-  | not_utf8
-  | break_in_comment
-  | unknown_line(Text)
-  | bad_name(Text)
-  | invisible_in_name(Char)
-  | leading_accent(Char)
-  | repeated_name(Text)
-  | unknown_field(Text)
-  | repeated_field(Text)
-  | missing_field(Text)
-  | bad_chance(Text)
-  | chances_above_one
-  | bad_cost(Text)
-  | costs_too_large
-  | too_many_sensors
-  | unknown_sensor(Text)
-  | repeated_sensor(Text)
-  | bad_limit
-  | repeated_limit
-  | no_formula
-  | unknown_vote(Text)
-  | too_few_inputs(Vote)
-  | unbalanced_brackets
-  | expected_formula(Text)
-  | expected_comma(Text)
-  | leftover_text(Text)
-  | repeated_installed
-  | no_limit
-  | no_sensors
-
-fn Problem.message(self) -> LogLine {
-  match self {
-    :not_utf8 => "the list isn't UTF-8 text"
-    :break_in_comment => "a comment runs on past a line break that isn't LF or CR LF"
-    :unknown_line(word) => "a line begins with limit, sensor, shared or installed, not {word}"
-    :bad_name(word) => "expected a name made of letters, digits, - and _, but found {word}"
-    :invisible_in_name(char) => "a name can't have the invisible character U+{Int(char).hex(4)}"
-    :leading_accent(char) => "a name can't begin with the accent U+{Int(char).hex(4)}"
-    :repeated_name(name) => "the name {name} is already taken"
-    :unknown_field(word) => "{word} isn't one of this line's fields, which are written FIELD=VALUE"
-    :repeated_field(field) => "the field {field} is given twice"
-    :missing_field(field) => "the field {field} is missing"
-    :bad_chance(text) => "{text} isn't a chance from 0 to 1, such as 0.002, 2e-3 or 0.2%"
-    :chances_above_one => "stuck and trip add up to more than 1, but they never happen at once"
-    :bad_cost(text) => "{text} isn't a cost of 0 or more with up to two decimals, such as 24.50"
-    :costs_too_large => "the costs are too large to add up"
-    :too_many_sensors => "there can't be more than {max_sensors} sensors"
-    :unknown_sensor(name) => "no sensor above this line is named {name}"
-    :repeated_sensor(name) => "the sensor {name} is listed twice"
-    :bad_limit => "expected one chance after limit, as in: limit 1e-4"
-    :repeated_limit => "the limit is given twice"
-    :no_formula => "expected a formula after installed, as in: installed any(reed, hall)"
-    :unknown_vote(word) => "a vote is any, all or majority, not {word}"
-    :too_few_inputs(vote) => "the vote {vote.word} needs two or more inputs"
-    :unbalanced_brackets => "the formula's brackets don't balance"
-    :expected_formula(text) => "expected a sensor or a vote, but found {text}"
-    :expected_comma(text) => "expected a comma or a closing bracket, but found {text}"
-    :leftover_text(text) => "expected the formula to end, but found {text}"
-    :repeated_installed => "the installed wiring is given twice"
-    :no_limit => "the limit for missed openings is missing, as in: limit 1e-4"
-    :no_sensors => "no sensors are listed"
-  }
-}
-
-// `line` is none if the problem is with the list as a whole.
-pub data Mistake { line: Int?, problem: Problem }
-
-pub Mistake is Shown {
-  fn text(self) -> LogLine {
-    if @line is some(number) { "line {number}: {@problem.message()}" } else { @problem.message() }
-  }
-}
-
-// What has been read so far.
-type Draft {
-  sensors: Sensors = [],
-  faults: List<Fault> = [],
-  limit: Chance? = none,
-  installed: Design? = none,
-  name_keys: Set<Text> = Set(),
-}
-
-spec fn is_shared_line(line: Str) -> Bool {
-  unicode.words(cut_comment(unicode.trim(line)).0).first() == "shared"
-}
-
-pub fn parse(text: Str) -> Room {
-  // Each `shared` line is counted once, whatever its chances, and no other line is.
-  spec lines = text.trim_prefix("\u{feff}").lines()
-  claim if succeeds { result.shared_fault_count() == lines.count(is_shared_line) }
-
-  var draft = Draft {}
-  for index, line in text.trim_prefix("\u{feff}").lines() {
-    invariant draft.faults.size - draft.sensors.size == lines[..index].count(is_shared_line)
-
-    draft.add_line(words_before_comment(line)) catch problem {
-      fail Mistake { line: index + 1, problem }
-    }
-  }
-
-  if draft.sensors.is_empty() { fail Mistake { line: none, problem: :no_sensors } }
-  limit = draft.limit else fail Mistake { line: none, problem: :no_limit }
-  Room { sensors: draft.sensors, faults: draft.faults, limit, installed: draft.installed }
-}
-
-// An editor may start a new line where `lines` doesn't. If a comment ran on there, a fault that the
-// officer can see in the list would be left out of the odds.
-fn words_before_comment(line: Str) -> List<Str> {
-  (content, comment) = cut_comment(unicode.trim(line))
-  if comment.chars.any(is_line_break) { fail Problem.break_in_comment }
-  unicode.words(content)
-}
-
-// Only a # that begins a word begins a comment. One inside a word may be a slip, and what's before
-// it could pass for the whole word, as "0.0" would for "0.0#".
-fn cut_comment(line: Str) -> (Str, Str) {
-  var begins_word = true
-  for (at, char) in unicode.char_indices(line) {
-    if begins_word and char == '#' { return (line[..at], line[at..]) }
-    begins_word = char.is_space()
-  }
-
-  (line, "")
-}
-
-fn is_line_break(char: Char) -> Bool {
-  char is '\r' | '\u{b}' | '\u{c}' | '\u{85}' | '\u{2028}' | '\u{2029}'
-}
-
-fn Draft.add_line(edit self, words: [Str]) {
-  match words.first() else return {
-    "limit" => @set_limit(words[1..])
-    "sensor" => @add_sensor(words[1..])
-    "shared" => @add_shared_fault(words[1..])
-    "installed" => @set_installed(words[1..])
-    else => fail Problem.unknown_line(words[0])
-  }
-}
-
-fn Draft.set_limit(edit self, words: [Str]) {
-  [text] = words else fail Problem.bad_limit
-  if @limit is not none { fail Problem.repeated_limit }
-  @limit = parse_chance(text)
-}
-
-fn Draft.add_sensor(edit self, words: [Str]) {
-  if @sensors.size == max_sensors { fail Problem.too_many_sensors }
-
-  name = @take_name(words)
-  fields = Fields.parse(words[1..], ["cost", "stuck", "trip"])
-  cost = parse_cost(fields.get("cost"))
-
-  // If all of the costs can be added up, then so can any design's.
-  if @sensors.sum(sensor => sensor.cost).checked_add(cost) is none { fail Problem.costs_too_large }
-
-  @faults.push(parse_fault(name, designs.only(@sensors.size), fields))
-  @sensors.push(Sensor { name, cost })
-}
-
-fn Draft.add_shared_fault(edit self, words: [Str]) {
-  name = @take_name(words)
-  fields = Fields.parse(words[1..], ["sensors", "stuck", "trip"])
-
-  var affected: SensorSet = 0
-  for sensor in fields.get("sensors").split(',') { _ = @mention_sensor(sensor, edit affected) }
-
-  @faults.push(parse_fault(name, affected, fields))
-}
-
-// Returns the named sensor, and adds it to those that its line has mentioned so far.
-fn Draft.mention_sensor(self, name: Str, edit mentioned: SensorSet) -> SensorIndex {
-  refuse_leading_accent(name)
-  key = name_key(name)
-  index = @sensors.find_where(sensor => name_key(sensor.name) == key)
-    else fail Problem.unknown_sensor(name)
-  if designs.is_member(index, mentioned) { fail Problem.repeated_sensor(name) }
-  mentioned |= designs.only(index)
-  index
-}
-
-fn Draft.set_installed(edit self, words: [Str]) {
-  if @installed is not none { fail Problem.repeated_installed }
-  if words.is_empty() { fail Problem.no_formula }
-  @installed = @parse_formula(words.join(" "))
-}
-
-// A vote whose closing bracket is still to come.
-type OpenVote { vote: Vote, inputs: List<Design> = [] }
-
-const word_ends = ascii_set("(), ")
-
-// The open votes are kept in a list and not by recursion, so that no number of brackets can
-// overflow the stack.
-fn Draft.parse_formula(self, formula: Str) -> Design {
-  var input = scan.new(formula), open = List<OpenVote>()
-  var mentioned: SensorSet = 0
-  loop {
-    if input.skip_to_token() is none { fail Problem.unbalanced_brackets }
-
-    word = input.eat_until_one_of(word_ends)
-    if word.is_empty() { fail Problem.expected_formula(input.rest) }
-    if input.eat_token("(") {
-      vote = Vote.all.first_where(known => known.word == word) else fail Problem.unknown_vote(word)
-      open.push(OpenVote { vote })
-      continue
-    }
-
-    var design = designs.single(@mention_sensor(word, edit mentioned))
-    while input.eat_token(")") {
-      closed = open.pop() else fail Problem.unbalanced_brackets
-      if closed.inputs.is_empty() { fail Problem.too_few_inputs(closed.vote) }
-      design = designs.combine(closed.vote, closed.inputs + [design])
-    }
-
-    if input.skip_to_token() is none {
-      if not open.is_empty() { fail Problem.unbalanced_brackets }
-      return design
-    }
-
-    edit innermost = open.last() else fail Problem.leftover_text(input.rest)
-    if not input.eat_token(",") { fail Problem.expected_comma(input.rest) }
-    innermost.inputs.push(design)
-  }
-}
-
-// Returns the name that `words` begins with, which no later line may use. A name has no punctuation
-// that could make a design's formula ambiguous, and nothing invisible that could let one sensor
-// pass for two.
-fn Draft.take_name(edit self, words: [Str]) -> Text {
-  name = words.first() else fail Problem.bad_name("")
-  for char in name.chars {
-    if unicode.is_default_ignorable(char) { fail Problem.invisible_in_name(char) }
-  }
-
-  if not name.chars.all(is_name_char) { fail Problem.bad_name(name) }
-  refuse_leading_accent(name)
-  if not @name_keys.add(name_key(name)) { fail Problem.repeated_name(name) }
-  name
-}
-
-// With nothing to sit on, an accent can hardly be seen.
-fn refuse_leading_accent(name: Str) {
-  if name.chars.first() is some(char) and is_accent(char) { fail Problem.leading_accent(char) }
-}
-
-const dot_above = '\u{307}'
-
-// Two names are one if they have the same key. A list doesn't say whether it's in Turkish, where
-// the capital of i is İ and that of ı is I, so all four are one letter.
-fn name_key(name: Str) -> Text {
-  var key = "", is_on_i = false
-
-  // Here İ has become an i and a dot, though an accent below would come between the two.
-  for char in unicode.nfd(unicode.name_key(name)).chars {
-    if is_on_i and char == dot_above { continue }
-
-    key.push_char(if char == 'ı' { 'i' } else { char })
-    is_on_i = (char is 'i' | 'ı') or (is_on_i and goes_before_dot(char))
-  }
-
-  key
-}
-
-// Says whether this is an accent that Unicode puts before a dot above, whichever was typed first.
-fn goes_before_dot(char: Char) -> Bool { unicode.nfd("{dot_above}{char}") == "{char}{dot_above}" }
-
-fn is_name_char(char: Char) -> Bool {
-  unicode.is_letter(char) or is_accent(char) or unicode.is_digit(char) or char is '-' | '_'
-}
-
-fn is_accent(char: Char) -> Bool { unicode.category(char) is :nonspacing_mark | :spacing_mark }
-
-// A line's FIELD=VALUE words. No field has a default, so a forgotten chance can't pass for 0.
-type Fields { values: Map<Text, Text> }
-
-fn Fields.parse(words: [Str], allowed: [Str]) -> Fields {
-  var values = Map<Text, Text>()
-  for word in words {
-    (field, some(value)) = word.cut('=') else fail Problem.unknown_field(word)
-    if not allowed.has(field) { fail Problem.unknown_field(word) }
-    if values.has(field) { fail Problem.repeated_field(field) }
-    values[field] = value
-  }
-
-  Fields { values }
-}
-
-fn Fields.get(self, field: Str) -> Text {
-  @values.get(field) else fail Problem.missing_field(field)
-}
-
-fn parse_fault(name: Str, sensors: SensorSet, fields: Fields) -> Fault {
-  stuck = parse_chance(fields.get("stuck"))
-  trip = parse_chance(fields.get("trip"))
-  Fault.of(name, sensors, stuck, trip) else fail Problem.chances_above_one
-}
-
-fn parse_chance(text: Str) -> Chance { Chance.parse(text) else fail Problem.bad_chance(text) }
-
-fn parse_cost(text: Str) -> Cost {
-  // Cost.read would take "1.200" for 1.20, though it may well mean 1,200.
-  cents = decimal.read_entered(text, Cost.places) else fail Problem.bad_cost(text)
-  if cents < 0 { fail Problem.bad_cost(text) }
-  Cost.units(cents)
-}
