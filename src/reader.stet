@@ -10,9 +10,10 @@ import decimal
 import scan
 import unicode
 import ./chance { Chance }
-import ./designs { Design, SensorIndex, SensorSet, Vote, max_sensors }
+import ./designs { Design, SensorSet, Vote, max_sensors }
 import ./odds { Fault }
 import ./reader/mistakes { Mistake, Problem }
+import ./reader/names { TakenNames, mention_sensor }
 import ./room { Cost, Room, Sensor, Sensors }
 
 // What has been read so far.
@@ -21,7 +22,7 @@ type Draft {
   faults: List<Fault> = [],
   limit: Chance? = none,
   installed: Design? = none,
-  name_keys: Set<Text> = Set(),
+  taken_names: TakenNames = TakenNames(),
 }
 
 spec fn is_shared_line(line: Str) -> Bool {
@@ -106,20 +107,18 @@ fn Draft.add_shared_fault(edit self, words: [Str]) {
   fields = Fields.parse(words[1..], ["sensors", "stuck", "trip"])
 
   var affected: SensorSet = 0
-  for sensor in fields.get("sensors").split(',') { _ = @mention_sensor(sensor, edit affected) }
+  for sensor in fields.get("sensors").split(',') {
+    _ = mention_sensor(sensor, @sensors, edit affected)
+  }
 
   @faults.push(parse_fault(name, affected, fields))
 }
 
-// Returns the named sensor, and adds it to those that its line has mentioned so far.
-fn Draft.mention_sensor(self, name: Str, edit mentioned: SensorSet) -> SensorIndex {
-  refuse_leading_accent(name)
-  key = name_key(name)
-  index = @sensors.find_where(sensor => name_key(sensor.name) == key)
-    else fail Problem.unknown_sensor(name)
-  if designs.is_member(index, mentioned) { fail Problem.repeated_sensor(name) }
-  mentioned |= designs.only(index)
-  index
+// Returns the name that `words` begins with.
+fn Draft.take_name(edit self, words: [Str]) -> Text {
+  name = words.first() else fail Problem.bad_name("")
+  @taken_names.add(name)
+  name
 }
 
 fn Draft.set_installed(edit self, words: [Str]) {
@@ -149,7 +148,7 @@ fn Draft.parse_formula(self, formula: Str) -> Design {
       continue
     }
 
-    var design = designs.single(@mention_sensor(word, edit mentioned))
+    var design = designs.single(mention_sensor(word, @sensors, edit mentioned))
     while input.eat_token(")") {
       closed = open.pop() else fail Problem.unbalanced_brackets
       if closed.inputs.is_empty() { fail Problem.too_few_inputs(closed.vote) }
@@ -166,53 +165,6 @@ fn Draft.parse_formula(self, formula: Str) -> Design {
     innermost.inputs.push(design)
   }
 }
-
-// Returns the name that `words` begins with, which no later line may use. A name has no punctuation
-// that could make a design's formula ambiguous, and nothing invisible that could let one sensor
-// pass for two.
-fn Draft.take_name(edit self, words: [Str]) -> Text {
-  name = words.first() else fail Problem.bad_name("")
-  for char in name.chars {
-    if unicode.is_default_ignorable(char) { fail Problem.invisible_in_name(char) }
-  }
-
-  if not name.chars.all(is_name_char) { fail Problem.bad_name(name) }
-  refuse_leading_accent(name)
-  if not @name_keys.add(name_key(name)) { fail Problem.repeated_name(name) }
-  name
-}
-
-// With nothing to sit on, an accent can hardly be seen.
-fn refuse_leading_accent(name: Str) {
-  if name.chars.first() is some(char) and is_accent(char) { fail Problem.leading_accent(char) }
-}
-
-const dot_above = '\u{307}'
-
-// Two names are one if they have the same key. A list doesn't say whether it's in Turkish, where
-// the capital of i is İ and that of ı is I, so all four are one letter.
-fn name_key(name: Str) -> Text {
-  var key = "", is_on_i = false
-
-  // Here İ has become an i and a dot, though an accent below would come between the two.
-  for char in unicode.nfd(unicode.name_key(name)).chars {
-    if is_on_i and char == dot_above { continue }
-
-    key.push_char(if char == 'ı' { 'i' } else { char })
-    is_on_i = (char is 'i' | 'ı') or (is_on_i and goes_before_dot(char))
-  }
-
-  key
-}
-
-// Says whether this is an accent that Unicode puts before a dot above, whichever was typed first.
-fn goes_before_dot(char: Char) -> Bool { unicode.nfd("{dot_above}{char}") == "{char}{dot_above}" }
-
-fn is_name_char(char: Char) -> Bool {
-  unicode.is_letter(char) or is_accent(char) or unicode.is_digit(char) or char is '-' | '_'
-}
-
-fn is_accent(char: Char) -> Bool { unicode.category(char) is :nonspacing_mark | :spacing_mark }
 
 // A line's FIELD=VALUE words. No field has a default, so a forgotten chance can't pass for 0.
 type Fields { values: Map<Text, Text> }
