@@ -7,11 +7,11 @@
 //     installed any(reed, hall)
 
 import decimal
-import scan
 import unicode
 import ./chance { Chance }
-import ./designs { Design, SensorSet, Vote, max_sensors }
+import ./designs { Design, SensorSet, max_sensors }
 import ./odds { Fault }
+import ./reader/formulas { parse_formula }
 import ./reader/mistakes { Mistake, Problem }
 import ./reader/names { TakenNames, mention_sensor }
 import ./room { Cost, Room, Sensor, Sensors }
@@ -124,46 +124,7 @@ fn Draft.take_name(edit self, words: [Str]) -> Text {
 fn Draft.set_installed(edit self, words: [Str]) {
   if @installed is not none { fail Problem.repeated_installed }
   if words.is_empty() { fail Problem.no_formula }
-  @installed = @parse_formula(words.join(" "))
-}
-
-// A vote whose closing bracket is still to come.
-type OpenVote { vote: Vote, inputs: List<Design> = [] }
-
-const word_ends = ascii_set("(), ")
-
-// The open votes are kept in a list and not by recursion, so that no number of brackets can
-// overflow the stack.
-fn Draft.parse_formula(self, formula: Str) -> Design {
-  var input = scan.new(formula), open = List<OpenVote>()
-  var mentioned: SensorSet = 0
-  loop {
-    if input.skip_to_token() is none { fail Problem.unbalanced_brackets }
-
-    word = input.eat_until_one_of(word_ends)
-    if word.is_empty() { fail Problem.expected_formula(input.rest) }
-    if input.eat_token("(") {
-      vote = Vote.all.first_where(known => known.word == word) else fail Problem.unknown_vote(word)
-      open.push(OpenVote { vote })
-      continue
-    }
-
-    var design = designs.single(mention_sensor(word, @sensors, edit mentioned))
-    while input.eat_token(")") {
-      closed = open.pop() else fail Problem.unbalanced_brackets
-      if closed.inputs.is_empty() { fail Problem.too_few_inputs(closed.vote) }
-      design = designs.combine(closed.vote, closed.inputs + [design])
-    }
-
-    if input.skip_to_token() is none {
-      if not open.is_empty() { fail Problem.unbalanced_brackets }
-      return design
-    }
-
-    edit innermost = open.last() else fail Problem.leftover_text(input.rest)
-    if not input.eat_token(",") { fail Problem.expected_comma(input.rest) }
-    innermost.inputs.push(design)
-  }
+  @installed = parse_formula(words.join(" "), @sensors)
 }
 
 // A line's FIELD=VALUE words. No field has a default, so a forgotten chance can't pass for 0.
