@@ -4,8 +4,9 @@ import ./advice { is_within }
 import ./comparison { Comparison }
 import ./reader
 import ./reader/mistakes { Mistake }
-import ./report
+import ./report { Notation }
 import ./room { Room }
+import ./tables { Detail }
 
 // Compares arrangements of door sensors by their odds of a missed opening and a needless trip.
 data Options {
@@ -18,6 +19,10 @@ data Options {
 } where not (one_in and exact), "--one-in and --exact can't be given together"
 
 Options is cli.Cli { file as "FILE" }
+
+fn Options.notation(self) -> Notation {
+  if @one_in { :one_in } else if @exact { :exact } else { :rounded }
+}
 
 table Outcome     | exit_code: u8 {
   recommended     | 0
@@ -59,7 +64,7 @@ fn main() -> u8 {
   // that was read has been printed. The code is 1 just if it recommends nothing, and otherwise it's
   // 4 just if today's wiring is above the limit.
   claim if (result is 0 | 1 | 4) and not cli.read<Options> failed cli.Error { reason: :help, .. } {
-    any report.write(compared, _) returned text {
+    any report.write(compared, _, _) returned text {
       io.printed() == text.bytes
         and (result == 1) == (compared.advice is none)
         and (result == 4) == (compared.advice is not none and is_installed_above_limit(compared))
@@ -88,12 +93,11 @@ fn main() -> u8 {
   }
 
   comparison = Comparison.of(listed)
-  detail = report.Detail {
+  detail = Detail {
     lists_ties: options.ties or options.all,
     lists_beaten: options.all,
     lists_steps: options.steps or listed.installed is not none,
-    notation: if options.one_in { :one_in } else if options.exact { :exact } else { :rounded },
   }
 
-  finish(report.write(comparison, detail), outcome_of(comparison))
+  finish(report.write(comparison, detail, options.notation()), outcome_of(comparison))
 }

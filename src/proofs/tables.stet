@@ -1,5 +1,5 @@
 // Why one line for each run of designs with the same odds leaves nothing out.
-part of report
+part of tables
 
 proof fn first_of_run_stands_for_it(members: [Size], ranked: [Rated]) {
   require is_safest_first(ranked), members.is_sorted(), every at in members { at < ranked.size }
