@@ -64,9 +64,9 @@ pub proof fn notation_is_ignored(report: Report, notation: Notation) {
 fn Report.table_text(self, table: Table) -> Text {
   proved require is_truthful(table, @comparison)
 
-  headings: List<Text> = ["", "miss", "needless trip", table.money.name, "design"]
-  rows = table.lines.map(line => @row(line, table.money))
-  "{table.title}:\n{unicode.format_table([headings] + rows, [:left, :left, :left, :right])}"
+  headings: List<Text> = ["", "miss", "needless trip", table.kind.money.name, "design"]
+  rows = table.lines.map(line => @row(line, table.kind.money))
+  "{table.kind.title}:\n{unicode.format_table([headings] + rows, [:left, :left, :left, :right])}"
 }
 
 // Says whether a text reads as these odds: as 1 in N, exactly, or else rounded up in its sixth

@@ -1,31 +1,34 @@
 // Chooses what a report's tables say: which tables there are, and the designs and notes in each.
 
-part proofs/tables
-
 import ./advice { Advice, is_within }
 import ./comparison { Comparison }
 import ./steps
-import ./tradeoffs { Rated, is_safest_first, miss, trip }
+import ./tradeoffs { Rated, have_same_odds, is_safest_first, miss, trip }
 
 // How much a report lists.
 pub data Detail { lists_ties: Bool, lists_beaten: Bool, lists_steps: Bool }
 
-table Section   | title: Str                                        | is_beaten: Bool | is_within_limit: Bool {
-  best_within   | "Best tradeoffs within the limit"                 | false           | true
-  best_above    | "Best tradeoffs above the limit, not recommended" | false           | false
-  beaten_within | "Beaten designs within the limit"                 | true            | true
-  beaten_above  | "Beaten designs above the limit, not recommended" | true            | false
+// The kinds of table, in the order that they're printed.
+pub table Kind  | title: Str                                        | money: Money {
+  recommended   | "Recommended"                                     | :cost
+  installed     | "Installed today"                                 | :cost
+  steps         | "Steps within the limit"                          | :extra
+  best_within   | "Best tradeoffs within the limit"                 | :cost
+  best_above    | "Best tradeoffs above the limit, not recommended" | :cost
+  beaten_within | "Beaten designs within the limit"                 | :cost
+  beaten_above  | "Beaten designs above the limit, not recommended" | :cost
 }
-
-// A line shows the design at this position in the ranking.
-pub data Line { at: Size, note: Text = "" }
-pub data Table { title: Text, lines: List<Line>, money: Money = :cost }
 
 // A table gives its designs' full cost, or else what they add to today's. The case is the heading.
 pub type Money = cost | extra
 
+pub data Table { kind: Kind, lines: List<Line> }
+
+// A line shows the design at this position in the ranking.
+pub data Line { at: Size, note: Text = "" }
+
 // Says whether a title tells the truth about the design at this position. It goes by the words that
-// the engineer reads, and not by the columns of Section.
+// the engineer reads, and not by the kind that has that title.
 spec fn belongs_under(title: Str, comparison: Comparison, at: Int) -> Bool {
   if not 0 <= at < comparison.ranked.size { return false }
 
@@ -45,11 +48,12 @@ spec fn belongs_under(title: Str, comparison: Comparison, at: Int) -> Bool {
 }
 
 pub spec fn is_truthful(table: Table, comparison: Comparison) -> Bool {
-  every line in table.lines { belongs_under(table.title, comparison, line.at) }
+  every line in table.lines { belongs_under(table.kind.title, comparison, line.at) }
 }
 
+// A section lists the designs on one side of the limit that are beaten, or those that aren't.
 spec fn is_section(table: Table) -> Bool {
-  any section in Section.all { table.title == section.title }
+  table.kind is :best_within | :best_above | :beaten_within | :beaten_above
 }
 
 // Says whether the design has a line. Unless ties are listed, one with the same odds that costs no
@@ -73,20 +77,20 @@ pub fn choose(comparison: Comparison, detail: Detail) -> List<Table> {
   claim every table in result { is_truthful(table, comparison) }
   claim if comparison.advice is some(picks) {
     result.first() is some(table)
-      and table.title == "Recommended"
+      and table.kind.title == "Recommended"
       and table.lines == recommended_lines(picks, comparison)
   }
 
   claim if comparison.installed is some(at) {
     any table in result {
-      table.title == "Installed today" and table.lines == [installed_line(at, comparison)]
+      table.kind.title == "Installed today" and table.lines == [installed_line(at, comparison)]
     }
   }
 
   claim if detail.lists_steps and comparison.advice is not none {
     any table in result {
-      table.title == "Steps within the limit"
-        and table.money == :extra
+      table.kind.title == "Steps within the limit"
+        and table.kind.money == :extra
         and table.lines == step_lines(comparison)
     }
   }
@@ -102,30 +106,29 @@ pub fn choose(comparison: Comparison, detail: Detail) -> List<Table> {
   }
 
   var tables = List<Table>()
-  if comparison.advice is some(advice) {
-    tables.push(Table { title: "Recommended", lines: recommended_lines(advice, comparison) })
-  }
-
-  if comparison.installed is some(at) {
-    tables.push(Table { title: "Installed today", lines: [installed_line(at, comparison)] })
-  }
-
-  if detail.lists_steps and comparison.advice is not none {
-    tables.push(Table {
-      title: "Steps within the limit",
-      lines: step_lines(comparison),
-      money: :extra,
-    })
-  }
-
-  for section in Section.all {
-    if section.is_beaten and not detail.lists_beaten { continue }
-
-    lines = lines_for(section, comparison, detail)
-    if not lines.is_empty() { tables.push(Table { title: section.title, lines }) }
+  for kind in Kind.all {
+    lines = lines_for(kind, comparison, detail)
+    if not lines.is_empty() { tables.push(Table { kind, lines }) }
   }
 
   tables
+}
+
+// Returns no lines if the report has no table of this kind.
+fn lines_for(kind: Kind, comparison: Comparison, detail: Detail) -> List<Line> {
+  claim every line in result { belongs_under(kind.title, comparison, line.at) }
+
+  match kind {
+    :recommended => recommended_lines(comparison.advice else return [], comparison)
+    :installed => [installed_line(comparison.installed else return [], comparison)]
+    :steps if not detail.lists_steps or comparison.advice is none => []
+    :steps => step_lines(comparison)
+    :best_within => section_lines(comparison, detail, beaten: false, within: true)
+    :best_above => section_lines(comparison, detail, beaten: false, within: false)
+    :beaten_within | :beaten_above if not detail.lists_beaten => []
+    :beaten_within => section_lines(comparison, detail, beaten: true, within: true)
+    :beaten_above => section_lines(comparison, detail, beaten: true, within: false)
+  }
 }
 
 fn recommended_lines(advice: Advice, comparison: Comparison) -> List<Line> {
@@ -223,11 +226,29 @@ fn weak_points(at: Size, comparison: Comparison) -> List<Text> {
   comparison.room.faults.filter(fault => fault.defeats(design)).map(fault => fault.name)
 }
 
-// Returns the positions of a section's designs, safest first.
-fn members_of(section: Section, comparison: Comparison) -> List<Size> {
-  claim every at in result { belongs_under(section.title, comparison, at) }
+// Says whether the design at this position is beaten or not, and within the limit or not, as given.
+spec fn is_in_section(at: Int, comparison: Comparison, beaten: Bool, within: Bool) -> Bool {
+  0 <= at < comparison.ranked.size
+    and comparison.is_beaten[at] == beaten
+    and is_within(comparison.ranked[at], comparison.limit) == within
+}
+
+fn section_lines(comparison: Comparison, detail: Detail, beaten: Bool, within: Bool) -> List<Line> {
+  claim every line in result { is_in_section(line.at, comparison, beaten, within) }
   claim every at in 0..comparison.ranked.size {
-    if belongs_under(section.title, comparison, at) { result.has(at) }
+    if is_in_section(at, comparison, beaten, within) { shows(result, at, comparison, detail) }
+  }
+
+  members = section_members(comparison, beaten, within)
+  if detail.lists_ties { return members.map(at => Line { at }) }
+  lines_without_ties(members, comparison.ranked)
+}
+
+// Returns the positions of a section's designs, safest first.
+fn section_members(comparison: Comparison, beaten: Bool, within: Bool) -> List<Size> {
+  claim every at in result { is_in_section(at, comparison, beaten, within) }
+  claim every at in 0..comparison.ranked.size {
+    if is_in_section(at, comparison, beaten, within) { result.has(at) }
   }
 
   claim result.is_sorted()
@@ -236,30 +257,46 @@ fn members_of(section: Section, comparison: Comparison) -> List<Size> {
   for at, rated in comparison.ranked {
     invariant members.is_sorted() and every earlier in members { earlier < at }
 
-    if comparison.is_beaten[at] != section.is_beaten { continue }
-    if comparison.limit.allows(rated) == section.is_within_limit { members.push(at) }
+    if comparison.is_beaten[at] != beaten { continue }
+    if comparison.limit.allows(rated) == within { members.push(at) }
   }
 
   members
 }
 
-fn lines_for(section: Section, comparison: Comparison, detail: Detail) -> List<Line> {
-  claim every line in result { belongs_under(section.title, comparison, line.at) }
-  claim every at in 0..comparison.ranked.size {
-    if belongs_under(section.title, comparison, at) { shows(result, at, comparison, detail) }
+// A design, and how many others after it in the ranking have the same odds.
+data Tie { first: Size, others: Int = 0 }
+
+// Designs with the same odds are next to each other. The first is the cheapest, and stands for all.
+fn lines_without_ties(members: [Size], ranked: [Rated]) -> List<Line> {
+  proved require is_safest_first(ranked), members.is_sorted()
+  proved require every at in members { at < ranked.size }
+  claim every line in result { members.has(line.at) }
+  claim every at in members {
+    any line in result { stands_for(ranked, line.at, at) }
   }
 
-  members = members_of(section, comparison)
-  if detail.lists_ties { return members.map(at => Line { at }) }
+  var ties = List<Tie>()
+  for done, at in members {
+    invariant every tie in ties {
+      any i in 0..done { members[i] == tie.first }
+    }
 
-  // Designs with the same odds are next to each other. The first is the cheapest, and stands for
-  // all.
-  proof first_of_run_stands_for_it(members, comparison.ranked)
-  members.chunks_by(at => comparison.ranked[at].odds).map(line_for_ties)
+    invariant every i in 0..done {
+      any tie in ties { stands_for(ranked, tie.first, members[i]) }
+    }
+
+    if edit ties.last() is some(tie) and have_same_odds(ranked[tie.first], ranked[at]) {
+      tie.others += 1
+    } else {
+      ties.push(Tie { first: at })
+    }
+  }
+
+  ties.map(line_for_tie)
 }
 
-fn line_for_ties(tied: [Size]) -> Line {
-  others = tied.size - 1
-  note: Text = if others == 0 { "" } else { "and {others.with_commas()} with the same odds" }
-  Line { at: tied[0], note }
+fn line_for_tie(tie: Tie) -> Line {
+  if tie.others == 0 { return Line { at: tie.first } }
+  Line { at: tie.first, note: "and {tie.others.with_commas()} with the same odds" }
 }
