@@ -5,6 +5,10 @@ part proofs/chance
 
 import big { Nat, power }
 
+// The significant figures that a report gives for rounded odds, and for the N in "1 in N".
+pub const rounded_figures = 6
+pub const one_in_figures = 3
+
 // The probability units / 10^places.
 pub data Chance { units: Nat, places: Size }
 
@@ -127,9 +131,6 @@ pub fn Chance.rounded_text(self, figures: Size) -> Text {
 
   if exponent == 0 { mantissa } else { "{mantissa}e{exponent}" }
 }
-
-// The significant figures of the N in "1 in N".
-pub const one_in_figures = 3
 
 // What a person takes the N in a text such as "1 in 33,300" to mean.
 pub spec fn n_in(text: [u8]) -> Written? {

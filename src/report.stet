@@ -2,12 +2,10 @@
 
 import big { Nat }
 import unicode
-import ./chance { Chance, Written, meaning, one_in_figures }
+import ./chance { Chance, Written, meaning, one_in_figures, rounded_figures }
 import ./comparison { Comparison }
 import ./steps
 import ./tables { Detail, Line, Money, Table, is_truthful }
-
-const figures = 6
 
 // How the odds are written.
 pub type Notation = rounded | exact | one_in
@@ -33,7 +31,7 @@ fn Report.summary(self) -> Text {
   designs = @comparison.ranked.size.with_noun("distinct design", "distinct designs")
   unbeaten = @comparison.is_beaten.count(is_beaten => not is_beaten)
   precision: Text = match @notation {
-    :rounded => "rounded up to {figures} figures"
+    :rounded => "rounded up to {rounded_figures} figures"
     :exact => "exact"
     :one_in => "shown as 1 in N, with N rounded down to {one_in_figures} figures"
   }
@@ -110,7 +108,7 @@ fn Report.odds_text(self, units: Nat) -> Text {
 
   odds = Chance { units, places: @comparison.limit.places }
   match @notation {
-    :rounded => odds.rounded_text(figures)
+    :rounded => odds.rounded_text(rounded_figures)
     :exact => odds.exact_text()
     :one_in => odds.one_in_text()
   }
