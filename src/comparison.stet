@@ -12,7 +12,7 @@ pub type Comparison {
   pub readonly is_beaten: List<Bool>,
   pub readonly limit: Limit,
   pub readonly advice: Advice?,
-  pub readonly installed: Size?,  // The position of today's wiring in the ranking.
+  pub readonly installed_at: Size?,  // The position of today's wiring in the ranking.
 }
   // Each of the room's designs is here once, with its own odds and cost.
   claim is_permutation(@ranked.map(rated => rated.design), designs.enumerate(@room.sensors.size))
@@ -51,8 +51,8 @@ pub type Comparison {
   }
 
   // The design that stands for today's wiring does just what the officer's does, and has its odds.
-  claim (@installed is none) == (@room.installed is none)
-  claim if @installed is some(at) and @room.installed is some(written) {
+  claim (@installed_at is none) == (@room.installed is none)
+  claim if @installed_at is some(at) and @room.installed is some(written) {
     at < @ranked.size
       and @ranked[at].design.is_identical_to(written)
       and miss(@ranked[at]) == chance_of_miss(written, @room.faults)
@@ -67,8 +67,8 @@ pub fn Comparison.of(room: Room) -> Comparison {
   limit = Limit(room.limit, readings.places)
   is_beaten = tradeoffs.find_beaten(ranked)
   picks = advice.recommend(ranked, limit)
-  installed = room.installed.map(written => position_of(written, ranked))
-  Comparison { room, ranked, is_beaten, limit, advice: picks, installed }
+  installed_at = room.installed.map(written => position_of(written, ranked))
+  Comparison { room, ranked, is_beaten, limit, advice: picks, installed_at }
 }
 
 fn position_of(design: Design, ranked: [Rated]) -> Size {

@@ -35,12 +35,12 @@ table Outcome     | exit_code: u8 {
 
 fn outcome_of(comparison: Comparison) -> Outcome {
   if comparison.advice is none { return :all_above_limit }
-  at = comparison.installed else return :recommended
+  at = comparison.installed_at else return :recommended
   if comparison.limit.allows(comparison.ranked[at]) { :recommended } else { :room_needs_work }
 }
 
 spec fn is_installed_above_limit(comparison: Comparison) -> Bool {
-  comparison.installed is some(at) and not is_within(comparison.ranked[at], comparison.limit)
+  comparison.installed_at is some(at) and not is_within(comparison.ranked[at], comparison.limit)
 }
 
 fn read_room(file: cli.FileOrDash) -> Room {

@@ -59,7 +59,7 @@ pub spec fn is_best_buy(at: Int, comparison: Comparison) -> Bool {
 }
 
 spec fn is_installed(at: Int, comparison: Comparison) -> Bool {
-  comparison.installed is some(today) and today == at
+  comparison.installed_at is some(today) and today == at
 }
 
 // Says whether the design at `step` costs no more to get than the one at `at`, and trips no more.
@@ -78,8 +78,8 @@ data Candidate { at: Size, extra: Cost }
 fn is_preferred(a: Candidate, b: Candidate, comparison: Comparison) -> Bool {
   trips = comparison.ranked[a.at].odds.trip.compare(comparison.ranked[b.at].odds.trip)
   misses = comparison.ranked[a.at].odds.miss.compare(comparison.ranked[b.at].odds.miss)
-  (a.extra, trips, misses, comparison.installed != a.at, a.at)
-    < (b.extra, 0, 0, comparison.installed != b.at, b.at)
+  (a.extra, trips, misses, comparison.installed_at != a.at, a.at)
+    < (b.extra, 0, 0, comparison.installed_at != b.at, b.at)
 }
 
 // The order of is_preferred, for positions in the ranking.

@@ -37,7 +37,7 @@ spec fn belongs_under(title: Str, comparison: Comparison, at: Int) -> Bool {
   match title {
     "Recommended" =>
       within and comparison.advice is some(picks) and (at == picks.quietest or at == picks.cheapest)
-    "Installed today" => comparison.installed == at
+    "Installed today" => comparison.installed_at == at
     "Steps within the limit" => within and steps.is_best_buy(at, comparison)
     "Best tradeoffs within the limit" => within and not beaten
     "Best tradeoffs above the limit, not recommended" => not within and not beaten
@@ -81,7 +81,7 @@ pub fn choose(comparison: Comparison, detail: Detail) -> List<Table> {
       and table.lines == recommended_lines(picks, comparison)
   }
 
-  claim if comparison.installed is some(at) {
+  claim if comparison.installed_at is some(at) {
     any table in result {
       table.kind.title == "Installed today" and table.lines == [installed_line(at, comparison)]
     }
@@ -120,7 +120,7 @@ fn lines_for(kind: Kind, comparison: Comparison, detail: Detail) -> List<Line> {
 
   match kind {
     :recommended => recommended_lines(comparison.advice else return [], comparison)
-    :installed => [installed_line(comparison.installed else return [], comparison)]
+    :installed => [installed_line(comparison.installed_at else return [], comparison)]
     :steps if not detail.lists_steps or comparison.advice is none => []
     :steps => step_lines(comparison)
     :best_within => section_lines(comparison, detail, beaten: false, within: true)
@@ -184,11 +184,11 @@ fn step_lines(comparison: Comparison) -> List<Line> {
 
 fn step_line(at: Size, comparison: Comparison) -> Line {
   claim result.at == at and names_weak_points(result, comparison)
-  claim result.note.starts_with("keep as installed") == (comparison.installed == at)
+  claim result.note.starts_with("keep as installed") == (comparison.installed_at == at)
 
   rated = comparison.ranked[at]
   to_buy = steps.sensors_to_buy(rated.design, comparison.room).map(sensor => sensor.name)
-  var note: Text = if comparison.installed == at {
+  var note: Text = if comparison.installed_at == at {
     "keep as installed"
   } else if to_buy.is_empty() {
     "rewire only"
@@ -196,7 +196,7 @@ fn step_line(at: Size, comparison: Comparison) -> Line {
     "add {to_buy.join(", ")}"
   }
 
-  if comparison.installed is some(today)
+  if comparison.installed_at is some(today)
       and rated.odds.miss.compare(comparison.ranked[today].odds.miss) > 0 {
     note.add("; misses more than today")
   }
