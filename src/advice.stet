@@ -17,12 +17,13 @@ pub fn Limit.new(stated: Chance, places: Size) -> Limit {
   Limit { stated, places, scale: ten_to_the(stated.places), bound }
 }
 
+// What being within the limit means. Claims use this, and code uses Limit.has_within.
 pub spec fn is_within(rated: Rated, limit: Limit) -> Bool {
   miss(rated) * power(10, limit.stated.places)
     <= limit.stated.units.value() * power(10, limit.places)
 }
 
-pub fn Limit.allows(self, rated: Rated) -> Bool {
+pub fn Limit.has_within(self, rated: Rated) -> Bool {
   claim result == is_within(rated, self)
 
   rated.odds.miss.mul(@scale).compare(@bound) <= 0
@@ -71,7 +72,7 @@ pub fn recommend(ranked: [Rated], limit: Limit) -> Advice? {
       and is_cheapest(ranked[advice.cheapest], ranked, limit)
   }
 
-  first = try ranked.find_where(rated => limit.allows(rated))
+  first = try ranked.find_where(rated => limit.has_within(rated))
   var quietest = first, cheapest = first
   for at, rated in ranked {
     // The quietest so far is within the limit.
@@ -94,7 +95,7 @@ pub fn recommend(ranked: [Rated], limit: Limit) -> Advice? {
       if is_within(ranked[i], limit) { ranked[cheapest].cost < ranked[i].cost }
     }
 
-    if not limit.allows(rated) { continue }
+    if not limit.has_within(rated) { continue }
     if rated.odds.trip.compare(ranked[quietest].odds.trip) < 0 { quietest = at }
     if rated.cost < ranked[cheapest].cost { cheapest = at }
   }

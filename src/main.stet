@@ -36,7 +36,7 @@ table Outcome     | exit_code: u8 {
 fn outcome_of(comparison: Comparison) -> Outcome {
   if comparison.advice is none { return :all_above_limit }
   at = comparison.installed_at else return :recommended
-  if comparison.limit.allows(comparison.ranked[at]) { :recommended } else { :room_needs_work }
+  if comparison.limit.has_within(comparison.ranked[at]) { :recommended } else { :room_needs_work }
 }
 
 spec fn is_installed_above_limit(comparison: Comparison) -> Bool {

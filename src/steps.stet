@@ -41,16 +41,14 @@ pub fn extra_cost(at: Size, comparison: Comparison) -> Cost {
   sensors_to_buy(comparison.ranked[at].design, comparison.room).sum(sensor => sensor.cost)
 }
 
-pub spec fn is_allowed(at: Int, comparison: Comparison) -> Bool {
-  0 <= at < comparison.ranked.size and is_within(comparison.ranked[at], comparison.limit)
-}
-
 // Says whether the design at `at` is within the limit, and the best such that its extra cost buys.
 // Fewer trips are better, then fewer misses, then today's wiring, and then an earlier position.
 pub spec fn is_best_buy(at: Int, comparison: Comparison) -> Bool {
   ranked = comparison.ranked
-  is_allowed(at, comparison) and every other in 0..ranked.size {
-    if is_allowed(other, comparison)
+  if not 0 <= at < ranked.size { return false }
+
+  is_within(ranked[at], comparison.limit) and every other in 0..ranked.size {
+    if is_within(ranked[other], comparison.limit)
         and cents_to_buy(other, comparison) <= cents_to_buy(at, comparison) {
       (trip(ranked[at]), miss(ranked[at]), not is_installed(at, comparison), at)
         <= (trip(ranked[other]), miss(ranked[other]), not is_installed(other, comparison), other)
@@ -92,9 +90,13 @@ spec fn is_no_worse(a: Int, b: Int, comparison: Comparison) -> Bool {
 
 // Returns every design within the limit, with the preferred ones first.
 fn candidates(comparison: Comparison) -> List<Candidate> {
-  claim every candidate in result { is_allowed(candidate.at, comparison) }
+  claim every candidate in result {
+    candidate.at < comparison.ranked.size
+      and is_within(comparison.ranked[candidate.at], comparison.limit)
+  }
+
   claim every at in 0..comparison.ranked.size {
-    if is_allowed(at, comparison) {
+    if is_within(comparison.ranked[at], comparison.limit) {
       any candidate in result { candidate.at == at }
     }
   }
@@ -106,11 +108,12 @@ fn candidates(comparison: Comparison) -> List<Candidate> {
   var found = List<Candidate>()
   for at, rated in comparison.ranked {
     invariant every candidate in found {
-      is_allowed(candidate.at, comparison)
+      candidate.at < comparison.ranked.size
+        and is_within(comparison.ranked[candidate.at], comparison.limit)
         and candidate.extra.units == cents_to_buy(candidate.at, comparison)
     }
 
-    if comparison.limit.allows(rated) {
+    if comparison.limit.has_within(rated) {
       found.push(Candidate { at, extra: extra_cost(at, comparison) })
     }
   }
@@ -122,11 +125,13 @@ fn candidates(comparison: Comparison) -> List<Candidate> {
 // Returns the positions of the steps in the ranking, cheapest first.
 pub fn find(comparison: Comparison) -> List<Size> {
   // No step is above the limit, even if it's installed already and costs nothing.
-  claim every step in result { is_allowed(step, comparison) }
+  claim every step in result {
+    step < comparison.ranked.size and is_within(comparison.ranked[step], comparison.limit)
+  }
 
   // If a design within the limit fits a sum of money, so does a step that trips no more.
   claim every at in 0..comparison.ranked.size {
-    if is_allowed(at, comparison) {
+    if is_within(comparison.ranked[at], comparison.limit) {
       any step in result { does_as_well(step, at, comparison) }
     }
   }

@@ -168,8 +168,8 @@ fn installed_line(at: Size, comparison: Comparison) -> Line {
     result.note.starts_with("above the limit, not recommended")
   }
 
-  is_allowed = comparison.limit.allows(comparison.ranked[at])
-  verdict = if is_allowed { "within the limit" } else { "above the limit, not recommended" }
+  within = comparison.limit.has_within(comparison.ranked[at])
+  verdict = if within { "within the limit" } else { "above the limit, not recommended" }
   line_with_weak_points(at, verdict, comparison)
 }
 
@@ -258,7 +258,7 @@ fn section_members(comparison: Comparison, beaten: Bool, within: Bool) -> List<S
     invariant members.is_sorted() and every earlier in members { earlier < at }
 
     if comparison.is_beaten[at] != beaten { continue }
-    if comparison.limit.allows(rated) == within { members.push(at) }
+    if comparison.limit.has_within(rated) == within { members.push(at) }
   }
 
   members
