@@ -74,10 +74,16 @@ data Candidate { at: Size, extra: Cost }
 // Orders candidates by extra cost, then needless trips, and then misses. After that today's wiring
 // comes first, and the rest keep their order in the ranking, which is how --all lists them.
 fn is_preferred(a: Candidate, b: Candidate, comparison: Comparison) -> Bool {
+  if a.extra != b.extra { return a.extra < b.extra }
+
   trips = comparison.ranked[a.at].odds.trip.compare(comparison.ranked[b.at].odds.trip)
+  if trips != 0 { return trips < 0 }
+
   misses = comparison.ranked[a.at].odds.miss.compare(comparison.ranked[b.at].odds.miss)
-  (a.extra, trips, misses, comparison.installed_at != a.at, a.at)
-    < (b.extra, 0, 0, comparison.installed_at != b.at, b.at)
+  if misses != 0 { return misses < 0 }
+
+  if comparison.installed_at == b.at { return false }
+  comparison.installed_at == a.at or a.at < b.at
 }
 
 // The order of is_preferred, for positions in the ranking.

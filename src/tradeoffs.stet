@@ -33,8 +33,13 @@ fn rate(design: Design, room: Room, readings: Readings) -> Rated {
 
 // Orders designs by misses, then needless trips, then cost, and then how many sensors they have.
 pub fn is_safer(a: Rated, b: Rated) -> Bool {
-  (a.odds.miss.compare(b.odds.miss), a.odds.trip.compare(b.odds.trip), a.cost, a.sensor_count)
-    < (0, 0, b.cost, b.sensor_count)
+  misses = a.odds.miss.compare(b.odds.miss)
+  if misses != 0 { return misses < 0 }
+
+  trips = a.odds.trip.compare(b.odds.trip)
+  if trips != 0 { return trips < 0 }
+
+  (a.cost, a.sensor_count) < (b.cost, b.sensor_count)
 }
 
 // Returns every design for the room, safest first.
