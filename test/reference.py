@@ -7,6 +7,7 @@ import os
 import random
 import re
 import subprocess
+from dataclasses import dataclass
 from fractions import Fraction
 
 NAMES = "abcdef"
@@ -19,6 +20,9 @@ WIRING_LINE = "Votes and wiring are taken never to fail, unless listed as shared
 READINGS = [
     frozenset(open_) for size in range(7) for open_ in itertools.combinations(NAMES, size)
 ]
+
+
+# ---- The model ----
 
 
 def partitions(names):
@@ -84,30 +88,6 @@ def unbeaten_odds(designs):
     return kept
 
 
-def run_for_blocks(text, *flags):
-    """Returns the exit code, and the report's paragraphs."""
-    done = subprocess.run(
-        [os.environ["PROGRAM"], "-", *flags], input=text, capture_output=True, text=True
-    )
-    assert done.stderr == "", done.stderr
-    assert done.stdout.split("\n")[3:5] == [WIRING_LINE, ""], text
-    return done.returncode, done.stdout.strip().split("\n\n")
-
-
-def run(text, *flags):
-    """Returns the exit code, the opening lines, and each section's (design, figures, note) rows."""
-    code, (summary, *blocks) = run_for_blocks(text, *flags)
-    sections = {}
-    for block in blocks:
-        title, *lines = block.split("\n")
-        sections[title] = []
-        for line in lines[1:]:
-            miss, trip, cost, formula, *note = re.split(" {2,}", line.strip())
-            figures = (Fraction(miss), Fraction(trip), Fraction(cost.replace(",", "")))
-            sections[title].append((behavior_of(formula), figures, "".join(note)))
-    return code, summary.split("\n"), sections
-
-
 def one_in(odds):
     """Writes odds as 1 in N, with the largest N of three figures that doesn't look safer."""
     if odds == 0:
@@ -119,101 +99,34 @@ def one_in(odds):
     return f"1 in {whole:,}" + f".{hundredths:02}".rstrip("0").rstrip(".")
 
 
-def check_one_in(text, *flags):
-    """Checks that --one-in gives the report of --exact, with only its figures rewritten."""
-    exact_code, (exact_summary, *exact_blocks) = run_for_blocks(text, "--exact", *flags)
-    code, (summary, *blocks) = run_for_blocks(text, "--one-in", *flags)
-    counts, limit_line, _, _ = exact_summary.split("\n")
-    limit = Fraction(limit_line.split()[-1].rstrip("."))
-    assert (code, len(blocks)) == (exact_code, len(exact_blocks)), text
-    assert summary.split("\n") == [
-        counts,
-        f"{limit_line[:-1]} ({one_in(limit)})." if limit else limit_line,
-        "Odds are shown as 1 in N, with N rounded down to 3 figures.",
-        WIRING_LINE,
-    ], text
-    for block, exact in zip(blocks, exact_blocks):
-        assert block.split("\n")[0] == exact.split("\n")[0], text
-        assert cells(block) == [
-            [one_in(Fraction(miss)), one_in(Fraction(trip)), *rest]
-            for miss, trip, *rest in cells(exact)
-        ], text
+def sensors_in(formula):
+    return set(re.findall(r"\b[a-f]\b", formula))
 
 
-def check(rng, count, shared_count, chances):
-    def fault(sensors):
-        sticks = rng.choice(chances)
-        return sensors, sticks, min(rng.choice(chances), 1000 - sticks)
+# ---- Drawing a room ----
 
-    costs = {name: rng.choice([0, 5, 5, 20, 900]) for name in NAMES[:count]}
-    own = [fault([name]) for name in costs]
-    shared = [fault(rng.sample(list(costs), rng.randint(1, count))) for _ in range(shared_count)]
-    designs = model(costs, own + shared)
 
-    # The limit is exactly some design's odds, or a hair below them.
-    misses = sorted(figures[0] for figures in designs.values())
-    limit_units = max(math.floor(rng.choice(misses) * 10**60) - rng.randint(0, 1), 0)
-    limit = Fraction(limit_units, 10**60)
-    text = f"limit {limit_units}e-60\n"
-    for [name], sticks, trips in own:
-        text += f"sensor {name} cost={costs[name]} stuck={sticks}e-3 trip={trips}e-3\n"
-    for at, (sensors, sticks, trips) in enumerate(shared):
-        text += f"shared s{at} sensors={','.join(sensors)} stuck={sticks}e-3 trip={trips}e-3\n"
+@dataclass
+class Room:
+    costs: dict  # Each sensor's cost, by its name.
+    faults: dict  # Each fault's (sensors, sticks, trips), by its name and in the order of the list.
+    designs: dict  # What the model makes of those.
+    wiring: str  # A formula that could be installed.
+    limit: Fraction
 
-    best = unbeaten_odds(designs)
-    expected = {}
-    for design, figures in designs.items():
-        kind = "Best tradeoffs" if figures[:2] in best else "Beaten designs"
-        side = "within the limit:" if figures[0] <= limit else "above the limit, not recommended:"
-        expected.setdefault(f"{kind} {side}", []).append((design, figures, ""))
+    def text(self):
+        """Writes the room's list, with nothing installed."""
+        lines = [f"limit {self.limit * 10**60}e-60\n"]
+        for name, (sensors, sticks, trips) in self.faults.items():
+            if name in self.costs:
+                start = f"sensor {name} cost={self.costs[name]}"
+            else:
+                start = f"shared {name} sensors={','.join(sensors)}"
+            lines.append(f"{start} stuck={sticks}e-3 trip={trips}e-3\n")
+        return "".join(lines)
 
-    code, summary, sections = run(text, "--all", "--exact")
-    unbeaten_count = sum(figures[:2] in best for figures in designs.values())
-    plural = "s" if count > 1 else ""
-    assert summary[0] == (
-        f"{len(designs):,} distinct design{plural} from {count} sensor{plural} "
-        f"and {len(shared):,} shared fault{'' if len(shared) == 1 else 's'}, "
-        f"{unbeaten_count:,} unbeaten on both odds."
-    ), text
-    assert Fraction(summary[1].split()[-1].rstrip(".")) == limit, text
-
-    # --ties prints the same as --all, but for the beaten designs.
-    kept = {title: rows for title, rows in sections.items() if not title.startswith("Beaten")}
-    assert run(text, "--ties", "--exact") == (code, summary, kept), text
-
-    for title, rows in expected.items():
-        printed = sections.pop(title)
-        assert sorted(printed) == sorted(rows), text
-        assert [row[1] for row in printed] == sorted(row[1] for row in rows), text
-
-    allowed = [figures for figures in designs.values() if figures[0] <= limit]
-    if allowed:
-        picks = sections.pop("Recommended:")
-        assert all(designs[design] == figures for design, figures, _ in picks), text
-        assert picks[0][1] == min(allowed, key=lambda f: (f[1], f[0], f[2])), text
-        assert picks[-1][1] == min(allowed, key=lambda f: (f[2], f[0], f[1])), text
-        assert "fewest needless trips" in picks[0][2] and "lowest cost" in picks[-1][2], text
-        assert ("beats it" in picks[-1][2]) == (picks[-1][1][:2] not in best), text
-    else:
-        del sections["Nothing is recommended: every design is above the limit."]
-    assert (code, sections) == (0 if allowed else 1, {}), text
-
-    # The ordinary report has one line for each unbeaten pair of odds, with its cheapest design.
-    listed = []
-    for title, rows in run(text)[2].items():
-        for design, (miss, trip, cost), note in rows:
-            exact = designs[design]
-            assert exact[0] <= miss <= exact[0] * Fraction("1.00001"), text
-            assert exact[1] <= trip <= exact[1] * Fraction("1.00001"), text
-            assert (exact[0] > limit) == ("not recommended" in title), text
-            if title != "Recommended:":
-                tied = [f[2] for _, f, _ in expected[title] if f[:2] == exact[:2]]
-                others = f"[and {len(tied) - 1:,} with the same odds]" if tied[1:] else ""
-                assert (cost, note) == (min(tied), others), text
-                listed.append(exact[:2])
-    assert listed == sorted(best), text
-
-    check_one_in(text, "--all")
+    def is_within(self, design):
+        return self.designs[design][0] <= self.limit
 
 
 def random_formula(rng, names):
@@ -224,100 +137,264 @@ def random_formula(rng, names):
     return f"{rng.choice(list(VOTES))}({', '.join(inputs)})"
 
 
-def sensors_in(formula):
-    return set(re.findall(r"\b[a-f]\b", formula))
+def random_room(rng, count, shared_count, chances):
+    def fault(sensors):
+        sticks = rng.choice(chances)
+        return sensors, sticks, min(rng.choice(chances), 1000 - sticks)
+
+    # A shared fault's line comes after all of the sensors, or else after just the first few.
+    places = [rng.choice([count, rng.randint(1, count)]) for _ in range(shared_count)]
+    costs, faults = {}, {}
+    for name in NAMES[:count]:
+        costs[name] = rng.choice([0, 5, 5, 10, 20, 900])
+        faults[name] = fault([name])
+        for _ in range(places.count(len(costs))):
+            faults[f"s{len(faults)}"] = fault(rng.sample(list(costs), rng.randint(1, len(costs))))
+
+    designs = model(costs, list(faults.values()))
+    wiring = random_formula(rng, rng.sample(list(costs), rng.randint(1, count)))
+
+    # The limit is exactly the odds of that wiring or of some other design, or a hair below them.
+    misses = sorted(figures[0] for figures in designs.values())
+    near = rng.choice([designs[behavior_of(wiring)][0], rng.choice(misses)])
+    limit_units = max(math.floor(near * 10**60) - rng.randint(0, 1), 0)
+    return Room(costs, faults, designs, wiring, Fraction(limit_units, 10**60))
+
+
+# ---- Running the program ----
+
+
+def run(text, *flags):
+    """Returns the exit code, the opening lines, and each later paragraph."""
+    done = subprocess.run(
+        [os.environ["PROGRAM"], "-", *flags], input=text, capture_output=True, text=True
+    )
+    assert done.stderr == "", done.stderr
+    assert done.stdout.split("\n")[3:5] == [WIRING_LINE, ""], text
+    opening, *blocks = done.stdout.strip().split("\n\n")
+    return done.returncode, opening.split("\n"), blocks
+
+
+def title_of(block):
+    return block.split("\n")[0]
 
 
 def cells(block):
-    return [re.split(" {2,}", line.strip()) for line in block.split("\n")[2:]]
+    """Returns each row's miss, trip, money, formula and note, as they're printed."""
+    rows = [re.split(" {2,}", line.strip()) for line in block.split("\n")[2:]]
+    return [(*row[:4], "".join(row[4:])) for row in rows]
 
 
-def check_wiring(rng, count, chances):
+def figures_in(row):
+    miss, trip, money, _, _ = row
+    return Fraction(miss), Fraction(trip), Fraction(money.replace(",", ""))
+
+
+def tables_in(blocks):
+    """Maps each title to its (design, figures, note) rows."""
+    return {
+        title_of(block): [(behavior_of(row[3]), figures_in(row), row[4]) for row in cells(block)]
+        for block in blocks
+    }
+
+
+def limit_in(opening):
+    return Fraction(opening[1].split()[-1].rstrip("."))
+
+
+# ---- Odds as 1 in N ----
+
+
+def check_one_in(text, *flags):
+    """Checks that --one-in gives the report of --exact, with only its figures rewritten."""
+    exact_code, exact_opening, exact_blocks = run(text, "--exact", *flags)
+    code, opening, blocks = run(text, "--one-in", *flags)
+    counts, limit_line, _, _ = exact_opening
+    limit = limit_in(exact_opening)
+    assert (code, len(blocks)) == (exact_code, len(exact_blocks)), text
+    assert opening == [
+        counts,
+        f"{limit_line[:-1]} ({one_in(limit)})." if limit else limit_line,
+        "Odds are shown as 1 in N, with N rounded down to 3 figures.",
+        WIRING_LINE,
+    ], text
+    for block, exact in zip(blocks, exact_blocks):
+        assert title_of(block) == title_of(exact), text
+        assert cells(block) == [
+            (one_in(Fraction(miss)), one_in(Fraction(trip)), *rest)
+            for miss, trip, *rest in cells(exact)
+        ], text
+
+
+# ---- The recommendations and the tradeoffs ----
+
+
+def expected_sections(room, best):
+    """Maps the title of each table of tradeoffs or beaten designs to its rows, in any order."""
+    sections = {}
+    for design, figures in room.designs.items():
+        kind = "Best tradeoffs" if figures[:2] in best else "Beaten designs"
+        side = "within the limit" if room.is_within(design) else "above the limit, not recommended"
+        sections.setdefault(f"{kind} {side}:", []).append((design, figures, ""))
+    return sections
+
+
+def check_opening(room, best, opening):
+    count, shared_count = len(room.costs), len(room.faults) - len(room.costs)
+    unbeaten_count = sum(figures[:2] in best for figures in room.designs.values())
+    plural = "s" if count > 1 else ""
+    assert opening[0] == (
+        f"{len(room.designs):,} distinct design{plural} from {count} sensor{plural} "
+        f"and {shared_count:,} shared fault{'' if shared_count == 1 else 's'}, "
+        f"{unbeaten_count:,} unbeaten on both odds."
+    ), room.text()
+    assert limit_in(opening) == room.limit, room.text()
+
+
+def check_picks(room, best, picks):
+    text = room.text()
+    within = [figures for design, figures in room.designs.items() if room.is_within(design)]
+    assert all(room.designs[design] == figures for design, figures, _ in picks), text
+    assert picks[0][1] == min(within, key=lambda f: (f[1], f[0], f[2])), text
+    assert picks[-1][1] == min(within, key=lambda f: (f[2], f[0], f[1])), text
+    assert "fewest needless trips" in picks[0][2] and "lowest cost" in picks[-1][2], text
+    assert ("beats it" in picks[-1][2]) == (picks[-1][1][:2] not in best), text
+
+
+def check_full_report(room, best, sections):
+    """Checks that --all --exact has every design in its own table, and nothing else."""
+    text = room.text()
+    code, opening, blocks = run(text, "--all", "--exact")
+    check_opening(room, best, opening)
+
+    # --ties prints the same as --all, but for the beaten designs.
+    kept = [block for block in blocks if not block.startswith("Beaten")]
+    assert run(text, "--ties", "--exact") == (code, opening, kept), text
+
+    tables = tables_in(blocks)
+    for title, rows in sections.items():
+        printed = tables.pop(title)
+        assert sorted(printed) == sorted(rows), text
+        assert [row[1] for row in printed] == sorted(row[1] for row in rows), text
+
+    recommends = any(map(room.is_within, room.designs))
+    if recommends:
+        check_picks(room, best, tables.pop("Recommended:"))
+    else:
+        del tables["Nothing is recommended: every design is above the limit."]
+    assert (code, tables) == (0 if recommends else 1, {}), text
+
+
+def check_ordinary_report(room, best, sections):
+    """Checks that it has one line for each unbeaten pair of odds, with its cheapest design."""
+    text, listed = room.text(), []
+    for title, rows in tables_in(run(text)[2]).items():
+        for design, (miss, trip, cost), note in rows:
+            exact = room.designs[design]
+            assert exact[0] <= miss <= exact[0] * Fraction("1.00001"), text
+            assert exact[1] <= trip <= exact[1] * Fraction("1.00001"), text
+            assert room.is_within(design) != ("not recommended" in title), text
+            if title != "Recommended:":
+                tied = [f[2] for _, f, _ in sections[title] if f[:2] == exact[:2]]
+                others = f"[and {len(tied) - 1:,} with the same odds]" if tied[1:] else ""
+                assert (cost, note) == (min(tied), others), text
+                listed.append(exact[:2])
+    assert listed == sorted(best), text
+
+
+def check_tradeoffs(room):
+    best = unbeaten_odds(room.designs)
+    sections = expected_sections(room, best)
+    check_full_report(room, best, sections)
+    check_ordinary_report(room, best, sections)
+    check_one_in(room.text(), "--all")
+
+
+# ---- Today's wiring and the steps ----
+# Here `spelling` maps each design to its formula, in the order that --all first lists them.
+
+
+def expected_row(room, spelling, design, money, notes):
+    """Returns a row's figures, its formula, and its notes followed by its weak points."""
+    weak = [
+        name for name, (sensors, sticks, _) in room.faults.items()
+        if sticks > 0 and not design[READINGS.index(frozenset(room.costs) - set(sensors))]
+    ]
+    notes = notes + [f"defeated by {', '.join(weak)}"] * bool(weak)
+    return (*room.designs[design][:2], money), spelling[design], f"[{'; '.join(notes)}]"
+
+
+def expected_installed(room, spelling):
+    today = behavior_of(room.wiring)
+    cost = sum(room.costs[name] for name in sensors_in(room.wiring))
+    verdict = "within the limit" if room.is_within(today) else "above the limit, not recommended"
+    return "Installed today:", [expected_row(room, spelling, today, cost, [verdict])]
+
+
+def expected_steps(room, spelling, today, owned):
+    """Returns the table of steps in a list, which is empty if there are none."""
+    designs = room.designs
+    within = list(filter(room.is_within, spelling))
+    to_buy = {design: sorted(sensors_in(spelling[design]) - owned) for design in within}
+    extra = {design: sum(room.costs[name] for name in to_buy[design]) for design in within}
+    rows, fewest_trips = [], math.inf
+    for money in sorted(set(extra.values())):
+        best = min(
+            (design for design in within if extra[design] == money),
+            key=lambda design: (designs[design][1], designs[design][0], design != today),
+        )
+        if designs[best][1] >= fewest_trips:
+            continue
+        fewest_trips = designs[best][1]
+        action = f"add {', '.join(to_buy[best])}" if to_buy[best] else "rewire only"
+        notes = ["keep as installed" if best == today else action]
+        if today and designs[best][0] > designs[today][0]:
+            notes.append("misses more than today")
+        rows.append(expected_row(room, spelling, best, money, notes))
+    return [("Steps within the limit:", rows)] * bool(rows)
+
+
+def check_added_tables(text, flags, expected_code, tables):
+    """Checks the tables that follow the recommendations, and returns the rest of the report."""
+    code, opening, blocks = run(text, "--exact", *flags)
+    printed = [
+        (title_of(block), [(figures_in(row), *row[3:]) for row in cells(block)])
+        for block in blocks[1:1 + len(tables)]
+    ]
+    assert (code, printed) == (expected_code, tables), text
+    return opening, blocks[:1] + blocks[1 + len(tables):]
+
+
+def check_wiring(room):
     """Checks the two tables on today's wiring, and that they change nothing else."""
-    costs, faults, lines = {}, {}, []
+    bare = room.text()
+    bare_code, opening, blocks = run(bare, "--all", "--exact")
+    spelling = {behavior_of(row[3]): row[3] for block in blocks for row in cells(block)}
 
-    def add_fault(name, sensors, start):
-        sticks = rng.choice(chances)
-        trips = min(rng.choice(chances), 1000 - sticks)
-        faults[name] = sensors, sticks, trips
-        lines.append(f"{start} stuck={sticks}e-3 trip={trips}e-3\n")
-
-    for name in NAMES[:count]:
-        costs[name] = rng.choice([0, 5, 5, 10, 900])
-        add_fault(name, [name], f"sensor {name} cost={costs[name]}")
-        if rng.random() < 0.4:
-            sensors = rng.sample(list(costs), rng.randint(1, len(costs)))
-            add_fault(f"s{name}", sensors, f"shared s{name} sensors={','.join(sensors)}")
-
-    designs = model(costs, list(faults.values()))
-    written = random_formula(rng, rng.sample(list(costs), rng.randint(1, count)))
-    near = rng.choice([designs[behavior_of(written)], rng.choice(list(designs.values()))])[0]
-    limit_units = max(math.floor(near * 10**60) - rng.randint(0, 1), 0)
-    limit = Fraction(limit_units, 10**60)
-    bare = f"limit {limit_units}e-60\n" + "".join(lines)
-
-    # Each design's spelling, in the order that --all first lists them.
-    bare_code, bare_blocks = run_for_blocks(bare, "--all", "--exact")
-    spelling = {behavior_of(row[3]): row[3] for block in bare_blocks[1:] for row in cells(block)}
-    allowed = [design for design in spelling if designs[design][0] <= limit]
-
-    def row(design, money, notes):
-        weak = [
-            name for name, (sensors, sticks, _) in faults.items()
-            if sticks > 0 and not design[READINGS.index(frozenset(costs) - set(sensors))]
-        ]
-        notes = notes + [f"defeated by {', '.join(weak)}"] * bool(weak)
-        return [*designs[design][:2], money, spelling[design], f"[{'; '.join(notes)}]"]
-
-    def steps(today, owned):
-        to_buy = {design: sorted(sensors_in(spelling[design]) - owned) for design in allowed}
-        extra = {design: sum(costs[name] for name in to_buy[design]) for design in allowed}
-        rows = []
-        for money in sorted(set(extra.values())):
-            best = min(
-                (design for design in allowed if extra[design] == money),
-                key=lambda design: (designs[design][1], designs[design][0], design != today),
-            )
-            if rows and designs[best][1] >= rows[-1][1]:
-                continue
-            action = f"add {', '.join(to_buy[best])}" if to_buy[best] else "rewire only"
-            notes = ["keep as installed" if best == today else action]
-            if today and designs[best][0] > designs[today][0]:
-                notes.append("misses more than today")
-            rows.append(row(best, money, notes))
-        return [("Steps within the limit:", rows)] * bool(rows)
-
-    def expect(text, flags, expected_code, tables):
-        code, blocks = run_for_blocks(text, "--exact", *flags)
-        added = blocks[2:2 + len(tables)]
-        printed = [
-            (block.split("\n")[0], [[Fraction(n.replace(",", "")) for n in r[:3]] + r[3:]
-                                    for r in cells(block)])
-            for block in added
-        ]
-        assert (code, printed) == (expected_code, tables), text
-        if "--all" in flags:
-            assert blocks[:2] + blocks[2 + len(tables):] == bare_blocks, text
-
-    expect(bare, ["--steps", "--all"], bare_code, steps(None, set()))
-
-    today, owned = behavior_of(written), sensors_in(written)
-    verdict = "within the limit" if today in allowed else "above the limit, not recommended"
-    rated = row(today, sum(costs[name] for name in owned), [verdict])
-    tables = [("Installed today:", [rated])] + steps(today, owned)
-    code = 0 if today in allowed else 4 if allowed else 1
-    for flags in [[], ["--all"], ["--ties", "--steps"]]:
-        expect(f"{bare}installed {written}\n", flags, code, tables)
-    check_one_in(f"{bare}installed {written}\n")
+    steps = expected_steps(room, spelling, None, set())
+    rest = check_added_tables(bare, ["--steps", "--all"], bare_code, steps)
+    assert rest == (opening, blocks), bare
     check_one_in(bare, "--ties", "--steps")
+
+    wired, today = f"{bare}installed {room.wiring}\n", behavior_of(room.wiring)
+    steps = expected_steps(room, spelling, today, sensors_in(room.wiring))
+    tables = [expected_installed(room, spelling)] + steps
+    code = 0 if room.is_within(today) else 4 if steps else 1
+    rest = check_added_tables(wired, ["--all"], code, tables)
+    assert rest == (opening, blocks), wired
+    for flags in [[], ["--ties", "--steps"]]:
+        check_added_tables(wired, flags, code, tables)
+    check_one_in(wired)
 
 
 rng = random.Random(1)
 for _ in range(100):
-    check(rng, rng.randint(1, 4), rng.randint(0, 3), [0, 0, 1, 10, 10, 333, 500, 1000])
-check(rng, 5, 3, [0, 10])
-check(rng, 6, 3, range(1, 50))
+    chances = [0, 0, 1, 10, 10, 333, 500, 1000]
+    check_tradeoffs(random_room(rng, rng.randint(1, 4), rng.randint(0, 3), chances))
+check_tradeoffs(random_room(rng, 5, 3, [0, 10]))
+check_tradeoffs(random_room(rng, 6, 3, range(1, 50)))
 for _ in range(200):
-    check_wiring(rng, rng.randint(1, 4), rng.choice([[0, 0, 10], [0, 1, 10, 10, 333, 1000]]))
-check_wiring(rng, 5, [0, 10])
-check_wiring(rng, 6, range(50))
+    count, chances = rng.randint(1, 4), rng.choice([[0, 0, 10], [0, 1, 10, 10, 333, 1000]])
+    check_wiring(random_room(rng, count, rng.randint(0, count), chances))
+check_wiring(random_room(rng, 5, 3, [0, 10]))
+check_wiring(random_room(rng, 6, 3, range(50)))
