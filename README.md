@@ -1,11 +1,12 @@
 # Switches That Fail Both Ways
 
 Extra door switches make a laser room more likely to shut off when it should, and more likely to
-interrupt an experiment. This command takes up to six sensors, builds every distinct arrangement of
-them from any, all and majority votes (19,291 for six), and works out two exact odds for each:
+interrupt an experiment. This command helps a safety officer to choose between those risks. It takes
+a list of up to six sensors, and builds every distinct way to wire them together with any, all and
+majority votes (19,291 for six). For each of those designs it works out two exact odds:
 
-- **miss:** the door is open, and the laser stays on.
-- **needless trip:** the door is shut, and the laser goes off.
+- A **miss** is when the door is open, and the laser stays on.
+- A **needless trip** is when the door is shut, and the laser goes off.
 
 It lists the designs that nothing else beats on both. Of the designs within your limit for missed
 openings, it recommends the one that trips least and the one that costs least. It can also rate
@@ -13,10 +14,12 @@ the wiring that's there today, and show what each sum of money buys.
 
 ## Running it
 
+From the top of this project, build the command, and run it on a list of three sensors:
+
     stet release -o out/switches
     out/switches examples/three.txt
 
-That file is:
+That list is:
 
 ```
 # The most that the officer accepts for the chance of missing an opening.
@@ -31,7 +34,7 @@ shared magnet sensors=reed,hall  stuck=5e-4 trip=0
 shared frame  sensors=reed,latch stuck=0    trip=1e-3
 ```
 
-and the report is:
+The report on it is:
 
 ```
 18 distinct designs from 3 sensors and 2 shared faults, 13 unbeaten on both odds.
@@ -65,28 +68,63 @@ Best tradeoffs above the limit, not recommended:
 ```
 
 `any` shuts the laser off if any of its inputs says that the door is open, `all` if they all do, and
-`majority` if more than half do. examples/six.txt is a full-size room.
+`majority` if more than half do. For a full-size room, try examples/six.txt. Give `-` as the file to
+read standard input.
 
-| Option | What it does |
-|-|-|
-| `--ties` | Gives each of several designs with the same odds its own line. Otherwise the cheapest stands for them. |
-| `--all` | Lists every design, even those that are beaten. |
-| `--steps` | Shows what each sum of money buys, even if the list has no `installed` line. |
-| `--exact` | Prints every digit of the odds. Designs are always compared exactly. |
-| `--one-in` | Writes the odds as `1 in N`, and adds the limit in that form. It can't be given with `--exact`. |
+## Writing the list
 
-With `--one-in`, N is one divided by the exact odds, to three figures: 0.03 is `1 in 33.3`, and
-0.00003 is `1 in 33,300`. It's rounded down, so that no design looks safer than it is: 0.006 is
-`1 in 166`. The limit's N is rounded down too. Odds of 0 are still `0`. A chance in the list can't
-be written this way.
+A list has one `limit` line, a `sensor` line for each sensor, and any number of `shared` lines. A
+comment begins with `#`, at the start of a line or after a space.
 
-Give `-` as the file to read standard input. The exit code is 0 if a design is recommended, 1 if
-none is within the limit, 2 for a mistake in the list or the options, and 3 if output was lost. It's
-4 in place of 0 if today's wiring is above the limit.
+**The limit** is the highest chance of a miss that you accept.
+
+**A sensor** has a name and three fields, which are all required. `cost` has up to two decimals.
+`stuck` is the chance that the sensor says "shut" whatever the door does, and `trip` is the chance
+that it says "open". A line's two chances add up to at most 1.
+
+**A shared fault** sticks or trips all of its `sensors` together, on top of their own faults. Its
+three fields are required too, and it comes after the sensors that it names. Different lines' faults
+are taken to be independent. If one sticks a sensor and another would trip it, the sensor is stuck.
+
+**A chance** is written as `0.002`, `2e-3` or `0.2%`. An exponent needs a minus sign unless it's `0`
+or `00`, so a spreadsheet's `0.00E+00` is read, and `0.01e1` is refused. A percentage has no
+exponent, and a chance can't be written as `1 in 500`.
+
+**A name** is the same in capitals as in small letters, and the report spells it as its own line
+does. It can't begin with an accent. A list doesn't say what language it's in, so `i`, `I`, `ı` and
+`İ` are all one letter, which makes `kir` and `kır` one name. Accents tell names apart, even where
+capitals usually drop them. So `πόρτα` and `ΠΟΡΤΑ` are two names, and one switch that's listed both
+ways counts as two.
+
+NOTES.md has the finer rules, which were chosen where the spec is silent.
+
+### What to watch for
+
+**The votes and their wiring are taken to be free, and never to fail unless you list them.** List a
+relay that every design depends on as a shared fault on all of the sensors. For the room above,
+that's `shared relay sensors=reed,hall,latch stuck=1e-4 trip=0`.
+
+**Check the counts of sensors and shared faults** in the report's first line. A list that's been cut
+short or badly joined can pass for a whole one. If one file ends in a comment with no line end, for
+example, the next file's first line becomes part of that comment. Every `shared` line counts, even
+one whose chances are 0. The counts can't show a line that has only lost its end, such as the last
+digit of a chance.
+
+**Exact odds get longer with every decimal place in the list.** Six sensors with 100 shared faults
+take under a second. With 1,000 they take about a second and 150 MB, or ten seconds to list every
+design.
 
 ## Today's wiring, and what to buy next
 
-Add the line `installed reed` to that file, and two more tables come before the best tradeoffs:
+A list may have one `installed` line, which gives today's wiring as a formula, as in
+`installed any(reed, all(hall, latch))`. A formula is a sensor's name, or `any`, `all` or `majority`
+of two or more formulas. It names a sensor only once, and comes after the sensors that it names.
+
+If the room above has just its reed switch today, run:
+
+    (cat examples/three.txt; echo 'installed reed') | out/switches -
+
+Two more tables then come before the best tradeoffs:
 
 ```
 Installed today:
@@ -99,122 +137,98 @@ Steps within the limit:
   5.79761e-4  1.05532e-3     160.00  majority(reed, hall, latch)  [add hall, latch; defeated by magnet]
 ```
 
-- Today's wiring is spelt as in `--all`, so `majority(hall, reed)` shows as `all(reed, hall)`.
-- `extra` is the cost of the sensors that today's wiring doesn't use. Dropping one refunds nothing.
-  Each step is an alternative to the others, priced from today's wiring.
-- A step is the design within the limit, beaten or not, that trips least for its extra cost. It's
-  only shown if it trips less than the step before. Ties go to the one that misses least, then to
-  today's wiring, and then to the one that `--all` lists first.
-- A step says `keep as installed`, `rewire only` or which sensors to `add`, and then whether it
-  `misses more than today`.
-- `defeated by` names each fault whose `stuck` chance is above 0, and that leaves the laser on with
-  the door open when just its sensors stick.
+The first table rates today's wiring. It's spelt as the report spells that design elsewhere, so
+`majority(hall, reed)` shows as `all(reed, hall)`.
 
-`--all` and `--ties` don't change these tables. There are no steps if nothing is within the limit.
+The second shows what each sum of money buys. `extra` is the cost of the sensors that today's wiring
+doesn't use, and dropping one refunds nothing. Each step is an alternative to the others, priced
+from today's wiring. It's the design within the limit, beaten or not, that trips least for its extra
+cost, and it's only shown if it trips less than the step before. Ties go to the one that misses
+least, then to today's wiring, and then to the one that comes first when every design is listed.
+There are no steps if nothing is within the limit.
 
-## Writing the list
+A step's note says `keep as installed`, `rewire only` or which sensors to `add`, and then whether it
+`misses more than today`. In both tables, `defeated by` names each fault whose `stuck` chance is
+above 0, and that leaves the laser on with the door open when just its sensors stick.
 
-- A chance is written as `0.002`, `2e-3` or `0.2%`. An exponent needs a minus sign unless it's `0`
-  or `00`, so a spreadsheet's `0.00E+00` is read, and `0.01e1` is refused. A percentage has no
-  exponent.
-- A cost has up to two decimals.
-- A name is the same in capitals as in small letters, and the report spells it as its own line does.
-  A list doesn't say what language it's in, so `i`, `I`, `ı` and `İ` are all one letter. That makes
-  `kir` and `kır` one name. A name can't begin with an accent.
-- Accents tell names apart, even where capitals usually drop them. So `πόρτα` and `ΠΟΡΤΑ` are two
-  names, and one switch that's listed both ways counts as two.
-- A comment begins with `#`, at the start of a line or after a space.
-- `stuck` is the chance that a sensor says "shut" whatever the door does, and `trip` the chance that
-  it says "open". Every field is required, and a line's two chances add up to at most 1.
-- A `shared` fault sticks or trips all of its sensors together, on top of their own faults. It comes
-  after the sensors that it names, and there can be any number of them.
-- One `installed` line may give today's wiring, as in `installed any(reed, all(hall, latch))`. A
-  formula is a sensor's name, or `any`, `all` or `majority` of two or more formulas. It names a
-  sensor only once, and comes after the sensors that it names.
-- Different lines' faults are taken to be independent. If one sticks a sensor and another would trip
-  it, it's stuck.
-- The votes and their wiring are taken to be free, and never to fail unless you list them. List a
-  relay that every design depends on as a shared fault on all of the sensors. For the room above,
-  that's `shared relay sensors=reed,hall,latch stuck=1e-4 trip=0`.
+## Options
 
-**Check the counts of sensors and shared faults** in the report's first line. A list that's been cut
-short or badly joined can pass for a whole one. If one file ends in a comment with no line end, for
-example, the next file's first line becomes part of that comment. Every `shared` line counts, even
-one whose chances are 0. The counts can't show a line that has only lost its end, such as the last
-digit of a chance.
+| Option | What it does |
+|-|-|
+| `--ties` | Gives each of several designs with the same odds its own line. Otherwise the cheapest stands for them. |
+| `--all` | Lists every design, even those that are beaten. |
+| `--steps` | Shows what each sum of money buys, even if the list has no `installed` line. |
+| `--exact` | Prints every digit of the odds. Designs are always compared exactly. |
+| `--one-in` | Writes the odds as `1 in N`, and adds the limit in that form. It can't be given with `--exact`. |
 
-Exact odds get longer with every decimal place in the list. Six sensors with 100 shared faults take
-under a second. With 1,000 they take about a second and 150 MB, or ten seconds with `--all`.
+`--all` and `--ties` don't change the tables of today's wiring and the steps.
 
-NOTES.md lists the choices that were made where the spec is silent.
+With `--one-in`, N is one divided by the exact odds, to three figures: 0.03 is `1 in 33.3`, and
+0.00003 is `1 in 33,300`. It's rounded down, so that no design looks safer than it is: 0.006 is
+`1 in 166`. The limit's N is rounded down too. Odds of 0 are still `0`.
+
+## Exit codes
+
+| Code | What it means |
+|-|-|
+| 0 | A design is recommended, and today's wiring, if it's given, is within the limit. |
+| 1 | No design is within the limit. |
+| 2 | The list can't be read, or there's a mistake in it or in the options. |
+| 3 | Some of the output was lost. |
+| 4 | A design is recommended, but today's wiring is above the limit. |
+| 101 | A check failed as the program ran, and it stopped rather than print a wrong answer. |
 
 ## How far it's checked
 
-The proofs cover the middle of the job: from the room as it was read, to what each line of each
-table should say. Reading your list, building the designs and printing the tables are mostly just
-tested, as set out below. The proofs rely on the claims of Stet's own libraries, and don't say that
-a run finishes.
+The proofs cover the middle of the job, from the room as it was read to what each line of each table
+should say. They rely on the claims of Stet's own libraries, and don't say that a run finishes.
 
-**Proved,** for every room:
-- **The odds.** Each design's two odds are exactly what comes of going through every combination of
-  faults, shared ones included. No chance is lost or counted twice, and no sensor is ever counted as
-  both stuck and falsely tripped.
-- **The ranking.** Each design is ranked once, safest first, with its own odds and cost. It's marked
-  as beaten just when another is better on one of the odds and no worse on the other.
-- **The limit.** A design whose exact odds of a miss are above your limit is never recommended.
-  Something is recommended whenever any design is within it.
-- **The recommendations.** Of the designs within the limit, "Recommended" has just the one that
-  trips least and the one that costs least, each with a true label. They may be the same design, and
-  ties go as NOTES.md says. Nothing beats the first, and only a dearer design can beat the second.
-- **The tradeoffs.** Each table's title is true of its designs: within or above the limit, and
-  beaten or not. Every unbeaten design has a line, unless one with the same odds that costs no more
-  stands for it. With `--ties` each has its own, and with `--all` so does each beaten design.
-- **Today's wiring.** Its line has a design that does just what your wiring does, with the same
-  odds. The line says truly whether those are within your limit.
-- **The steps.** No step is above your limit. If a design within the limit fits a sum of money, so
-  does a step that trips no more. Each step is the best for its extra cost, and costs more and trips
-  less than the one before. Each has a line.
-- **The weak points.** The notes on today's wiring and on each step name just the faults that defeat
-  it, if there are any.
-- **The numbers.** The odds on a line are that design's own, and never look safer than they are.
-  They're rounded up to six figures, or exact with `--exact`. With `--one-in`, N is rounded down to
-  three. The error is less than one in the last figure. How the odds are written has no say in
-  the tables, or in their designs, order and notes.
-- **The exit code.** It's 3 just if writing the output failed. Apart from `--help`, a code of 0, 1
-  or 4 means that the list was read, and none of the report's text was lost. Of those, it's 1 if
-  nothing is recommended, or else 4 if today's wiring is above the limit, or else 0.
+### What's proved for every room
 
-Two steps of reading the list are proved too. A chance that's accepted is read as just the number
-that was written. A fault's two chances are found too large just when they add up to more than 1.
-That the rest of the reader heeds those two answers is only tested.
+- Each design's two odds are exactly what comes of going through every combination of faults, and no
+  sensor is ever counted as both stuck and falsely tripped.
+- Each design is ranked once, safest first, with its own odds and cost. It's beaten just when
+  another is better on one of the odds and no worse on the other.
+- A design above your limit is never recommended. If any are within it, just the one that trips
+  least and the one that costs least are recommended, with true labels and with ties settled as
+  NOTES.md says. Nothing beats the first, and only a dearer design can beat the second.
+- Each table's title is true of its designs. Every unbeaten design has a line, unless one with the
+  same odds that costs no more stands for it. With `--ties` each has its own, and with `--all` so
+  does each beaten design.
+- The line for today's wiring has a design that does just what yours does, with the same odds, and
+  says truly whether it's within your limit.
+- No step is above your limit. Each is the best for its extra cost, costs more and trips less than
+  the one before, and has a line. If a design within the limit fits a sum of money, so does a step
+  that trips no more.
+- If any faults defeat today's wiring or a step, its note names just those.
+- The odds on a line are that design's own. They're exact, or else off by less than one in the last
+  figure, and never look safer than they are. How they're written has no say in the tables.
+- The exit code is 3 just if writing the output failed. Apart from `--help`, a code of 0, 1 or 4
+  means what the table above says, that the list was read, and that none of the report was lost.
+- A chance that's accepted is read as just the number that was written, and a fault's two chances
+  are found too large just when they add up to more than 1. The room has as many shared faults as
+  the list has `shared` lines.
 
-It's also proved that the room has just as many shared faults as the list has `shared` lines.
-Splitting the list into lines, words and comments is only tested, and so is printing that count.
+### What's only tested
 
-**Tested on every design of up to six sensors,** and not proved: no arrangement is missing, no two
-are logically identical, each names a sensor only once, and each does what its printed formula says
-and reads back from it. Any formula that could be installed is logically identical to one of them,
-on the same sensors.
-
-**Only tested, on examples and generated rooms:**
-- Reading the list: that a good one is accepted and a mistake is refused, that no line is dropped,
-  and that each chance and cost goes to the right sensor and field. That includes the faults' names
-  and order, and that the wiring that's read is the formula that you wrote.
-- Matching names: that case doesn't tell two apart, which is tried on every letter that has a case.
-- The options: that each one reaches the report, that an `installed` line turns the steps on, and
+- Building the designs is tested on every design of up to six sensors. None is missing or repeated,
+  and each names a sensor only once, does what its formula says, and reads back from it. Any formula
+  that could be installed is identical to one of them, on the same sensors.
+- The rest of reading the list is tested on examples and generated rooms. That covers splitting it
+  into lines, words and comments, accepting a good list, refusing a mistake, and heeding the two
+  proved answers on chances. It also covers that no line is dropped, that each name, chance and cost
+  goes to the right place and keeps its order, and that the wiring is the formula that you wrote.
+  Matching names is tried on every letter that has a case.
+- Tests show that each option reaches the report, that an `installed` line turns the steps on, and
   that `--one-in` is refused with `--exact`.
-- Printing the tables: that every table, line and note above gets onto the page, in order, with each
-  figure under the right heading.
-- The report's opening lines, which give the counts, the limit and what's assumed of the wiring, and
-  the line that says nothing is recommended.
-- A line's formula, printed cost and count of designs with the same odds.
-- The notes `keep as installed`, `add`, `rewire only` and `misses more than today`, and that
-  `defeated by` is left out if no fault defeats the design.
-- Where the commas go in `1 in N`, and that no zeros trail its point.
+- Tests show that every table, line and note gets onto the page, in order and under the right
+  headings. Only they check the opening lines and their counts, the line that says nothing is
+  recommended, a line's formula, printed cost and count of ties, and the commas and zeros in
+  `1 in N`. The same goes for a step's other notes, and for leaving out `defeated by` when no fault
+  defeats a design.
 
 test/reference.py checks the built program's reports against a separate model that lists every
 combination of faults, and test/size.sh runs it on six sensors with 63 shared faults.
 
-**Checked at run time:** an index or a sum that the compiler can't show to be in range, and that
-today's wiring is among the designs. If not, the program would stop with code 101 rather than print
-a wrong answer.
+Two things are checked on every run instead: that today's wiring is among the designs, and any index
+or sum that the compiler can't show to be in range. If either fails, the exit code is 101.
